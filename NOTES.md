@@ -1,0 +1,29 @@
+# Notes
+
+## Open questions
+The spec is a short brief, so these were decided without its owner.
+
+- **What is the trace format?** The spec gives none, so README.md defines one. Its events are
+  numbered from 1, because nothing else tells a chunk that is ingested twice from a program that
+  did the same thing twice.
+- **What does "split across runs" mean?** It's read as runs of the auditor. A store holds one
+  trace, so a recorder that restarts must go on numbering, or be given a new store.
+- **May a tag be used again?** Yes, since ring tags are often addresses. Completions and release
+  notices then go to the oldest operation that waits for one, and a dependency means the newest
+  operation with that tag. If two are in flight with one tag, the trace can't say which one ended.
+- **Is every buffer a zero-copy buffer?** Yes: the spec frees a buffer only by a release notice. A
+  recorder leaves other buffers out, or writes the notice itself when the operation completes.
+- **Is a completion or a release notice that matches nothing a finding?** No, since a finding names
+  two operations. It's kept in the history and counted.
+
+## Rules that must always hold
+1. A completion is matched to at most one submission, which has its tag, and no submission is
+   completed twice.
+2. An operation is reported as early exactly when one of its declared predecessors has no earlier
+   completion.
+3. A buffer is free only after a release notice for its latest use, and each submission of a buffer
+   that isn't free is reported.
+4. A finding always names both operations involved.
+5. Ingesting the same chunk twice leaves the history unchanged.
+6. A crash loses nothing that was reported as ingested, and running the same command again ends
+   with the history that one undisturbed run would have made.
