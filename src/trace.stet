@@ -1,0 +1,80 @@
+// The trace format, which has one event on each line:
+//
+//     1 submit send-a buffers=page-0
+//     2 submit flush after=send-a
+//     3 complete send-a
+//     4 release send-a
+
+// An event's place in the whole trace, however that is split into files.
+pub type EventNumber = Int where it >= 1
+
+// An event borrows its names from the line that it was read from.
+pub data Event { number: EventNumber, tag: Str, action: Action }
+
+pub type Action = submit(Submission) | complete | release
+
+// The parser sorts each list and drops its repeats.
+pub data Submission { predecessors: List<Str> = [], buffers: List<Str> = [] }
+
+pub table SyntaxError | message: Str {
+  bad_character       | "an event may hold only printable ASCII characters"
+  bad_number          | "expected an event number, from 1 up"
+  bad_action          | "expected submit, complete or release after the event number"
+  bad_tag             | "expected a tag, with no comma or equals sign"
+  bad_field           | "only after= and buffers= may follow a tag, and only in a submission"
+  bad_list            | "expected names with commas between them, and no equals sign"
+}
+
+const printable = ascii_set_where(c => c is ' '..='~' | '\t')
+const punctuation = ascii_set(",=")
+
+// Returns none for a blank line or a comment.
+pub fn parse_line(line: [u8]) -> Event? {
+  content = line.trim()
+  if content.is_empty() or content.starts_with("#") { return none }
+  if content.skip(0, printable) < content.size { fail SyntaxError.bad_character }
+  text = content.utf8() else panic("ASCII is valid UTF-8")
+
+  var words = text.words()
+  number = parse_number(words.next()) else fail SyntaxError.bad_number
+  var action: Action = match words.next() {
+    some("submit") => :submit(Submission {})
+    some("complete") => :complete
+    some("release") => :release
+    else => fail SyntaxError.bad_action
+  }
+
+  tag = words.next() else fail SyntaxError.bad_tag
+  if not is_name(tag) { fail SyntaxError.bad_tag }
+
+  while words.next() is some(field) {
+    :submit(submission) = edit action else fail SyntaxError.bad_field
+    match field.cut('=') {
+      ("after", some(list)) => add_names(edit submission.predecessors, list)
+      ("buffers", some(list)) => add_names(edit submission.buffers, list)
+      else => fail SyntaxError.bad_field
+    }
+  }
+
+  Event { number, tag, action }
+}
+
+fn parse_number(word: Str?) -> EventNumber? {
+  digits = try word
+  EventNumber.of(try digits.parse_digits(10))
+}
+
+fn is_name(word: Str) -> Bool { not word.is_empty() and word.find_in(punctuation) is none }
+
+fn add_names(edit names: List<Str>, list: Str) {
+  from list
+
+  for name in list.split(',') {
+    if not is_name(name) { fail SyntaxError.bad_list }
+    names.push(name)
+  }
+
+  // A vectored write may name one buffer twice, and that isn't a reuse.
+  names.sort()
+  names.dedup()
+}
