@@ -1,0 +1,92 @@
+// What a trace's events say about its operations, indexed by tag.
+import idmap { Id, IdMap, NamedIdMap }
+import ./trace { Event, EventNumber, Submission }
+
+// An operation enters the history when it's first mentioned. So it has no submission if it has only
+// been named as a predecessor, or if its completion matched none.
+pub data Operation {
+  tag: Id<Tag>,
+  submitted: EventNumber? = none,
+  completed: EventNumber? = none,
+  predecessors: List<Id<Operation>> = [],
+}
+
+pub data Tag {
+  operations: List<Id<Operation>> = [],  // oldest first
+  next_to_complete: Size = 0,            // The operations before this position have all completed.
+}
+
+// What an event turned out to be about.
+pub type Entry = submission(Id<Operation>) | completion(Id<Operation>)
+
+pub type History {
+  pub readonly entries: List<Entry> = [],  // Event n is at position n - 1.
+  pub readonly operations: IdMap<Operation> = IdMap.new(),
+  pub readonly tags: NamedIdMap<Text, Tag> = NamedIdMap.new(),
+}
+
+pub fn History.new() -> History { History {} }
+
+pub fn History.next_number(self) -> EventNumber { @entries.size + 1 }
+
+pub fn History.record(edit self, event: Event) {
+  require event.number == @next_number()
+
+  tag = @intern_tag(event.tag)
+  match event.action {
+    :submit(submission) => @submit(tag, submission)
+    :complete => @complete(tag)
+    :release => {}
+  }
+}
+
+fn History.submit(edit self, tag: Id<Tag>, submission: Submission) {
+  // These are found first, so that an operation can depend on the last one that had its own tag.
+  var predecessors = List<Id<Operation>>()
+  for name in submission.predecessors { predecessors.push(@predecessor_named(name)) }
+
+  id = @announced_operation(tag) else @add_operation(tag)
+  number = @next_number()
+  edit operation = @operations.at(id)
+  operation.submitted = number
+  operation.predecessors = predecessors
+  @entries.push(:submission(id))
+}
+
+fn History.complete(edit self, tag: Id<Tag>) {
+  id = @oldest_incomplete(tag) else @add_operation(tag)
+  @operations.at(id).completed = @next_number()
+  @entries.push(:completion(id))
+}
+
+// Returns the newest operation with this tag. If there's none, it announces the tag's first one.
+fn History.predecessor_named(edit self, name: Str) -> Id<Operation> {
+  tag = @intern_tag(name)
+  @tags.at(tag).operations.last() else @add_operation(tag)
+}
+
+fn History.announced_operation(self, tag: Id<Tag>) -> Id<Operation>? {
+  id = try @tags.at(tag).operations.last()
+  if @operations.at(id).is_only_announced() { id } else { none }
+}
+
+fn History.oldest_incomplete(edit self, tag_id: Id<Tag>) -> Id<Operation>? {
+  edit tag = @tags.at(tag_id)
+  while tag.operations.get(tag.next_to_complete) is some(id) {
+    if @operations.at(id).completed is none { return id }
+    tag.next_to_complete += 1
+  }
+
+  none
+}
+
+fn History.intern_tag(edit self, name: Str) -> Id<Tag> { @tags.find_or_add_by(name, _ => Tag {}) }
+
+fn History.add_operation(edit self, tag: Id<Tag>) -> Id<Operation> {
+  id = @operations.add(Operation { tag })
+  @tags.at(tag).operations.push(id)
+  id
+}
+
+// True if it has been named as a predecessor, and nothing else is known of it.
+fn Operation.is_only_announced(self) -> Bool { @submitted is none and @completed is none }

@@ -1,0 +1,41 @@
+import ./helpers { history_of }
+
+fn History.tagged(self, name: Str) -> List<Operation> {
+  tag = @tags.find(name) else return []
+  @tags.at(tag).operations.map(id => copy @operations.at(id))
+}
+
+// When each operation with the tag `a` was submitted and completed.
+fn spans(events: Str) -> List<(EventNumber?, EventNumber?)> {
+  history_of(events).tagged("a").map(operation => (operation.submitted, operation.completed))
+}
+
+// When each predecessor of the newest operation with the tag `b` was submitted.
+fn predecessors(events: Str) -> List<EventNumber?> {
+  history = history_of(events)
+  operation = history.tagged("b").pop() else panic("the trace has a b")
+  operation.predecessors.map(id => history.operations.at(id).submitted)
+}
+
+test "a completion goes to the oldest incomplete submission with its tag" {
+  expect spans("submit a; submit b; complete b") == [(1, none)]
+  expect spans("submit a; complete a; submit a; complete a") == [(1, 2), (3, 4)]
+  expect spans("submit a; submit a; complete a") == [(1, 3), (2, none)]
+}
+
+test "a completion that matches nothing isn't given to an earlier or a later submission" {
+  expect spans("submit a; complete a; complete a") == [(1, 2), (none, 3)]
+  expect spans("complete a; submit a") == [(none, 1), (2, none)]
+  expect spans("submit b after=a; complete a; submit a") == [(none, 2), (3, none)]
+}
+
+test "a predecessor is the newest operation with its tag" {
+  expect predecessors("submit a; submit a; submit b after=a; submit a") == [2]
+  expect predecessors("submit b; submit b after=b") == [1]
+}
+
+test "a predecessor that hasn't been seen is the first operation to get its tag" {
+  expect predecessors("submit b after=a") == [none]
+  expect predecessors("submit b after=a; submit a; submit a") == [2]
+  expect predecessors("submit b after=b") == [1]
+}
