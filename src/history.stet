@@ -1,4 +1,4 @@
-// What a trace's events say about its operations, indexed by tag.
+// What a trace's events say about its operations, indexed by tag and by buffer.
 import idmap { Id, IdMap, NamedIdMap }
 import ./trace { Event, EventNumber, Submission }
 
@@ -8,21 +8,33 @@ pub data Operation {
   tag: Id<Tag>,
   submitted: EventNumber? = none,
   completed: EventNumber? = none,
+  released: EventNumber? = none,
   predecessors: List<Id<Operation>> = [],
+  buffer_uses: List<BufferUse> = [],
 }
+
+pub data BufferUse { buffer: Id<Buffer>, previous_user: Id<Operation>? }
 
 pub data Tag {
   operations: List<Id<Operation>> = [],  // oldest first
   next_to_complete: Size = 0,            // The operations before this position have all completed.
+  next_to_release: Size = 0,             // Those before this one will never need a release notice.
 }
 
+pub data Buffer { users: List<Id<Operation>> = [] }  // oldest first
+
 // What an event turned out to be about.
-pub type Entry = submission(Id<Operation>) | completion(Id<Operation>)
+pub type Entry =
+  | submission(Id<Operation>)
+  | completion(Id<Operation>)
+  | release(Id<Operation>)
+  | unmatched_release(Id<Tag>)
 
 pub type History {
   pub readonly entries: List<Entry> = [],  // Event n is at position n - 1.
   pub readonly operations: IdMap<Operation> = IdMap.new(),
   pub readonly tags: NamedIdMap<Text, Tag> = NamedIdMap.new(),
+  pub readonly buffers: NamedIdMap<Text, Buffer> = NamedIdMap.new(),
 }
 
 pub fn History.new() -> History { History {} }
@@ -36,7 +48,7 @@ pub fn History.record(edit self, event: Event) {
   match event.action {
     :submit(submission) => @submit(tag, submission)
     :complete => @complete(tag)
-    :release => {}
+    :release => @release(tag)
   }
 }
 
@@ -45,11 +57,20 @@ fn History.submit(edit self, tag: Id<Tag>, submission: Submission) {
   var predecessors = List<Id<Operation>>()
   for name in submission.predecessors { predecessors.push(@predecessor_named(name)) }
 
+  var buffer_uses = List<BufferUse>()
+  for name in submission.buffers {
+    buffer = @buffers.find_or_add_by(name, _ => Buffer {})
+    buffer_uses.push(BufferUse { buffer, previous_user: @buffers.at(buffer).users.last() })
+  }
+
   id = @announced_operation(tag) else @add_operation(tag)
+  for use in buffer_uses { @buffers.at(use.buffer).users.push(id) }
+
   number = @next_number()
   edit operation = @operations.at(id)
   operation.submitted = number
   operation.predecessors = predecessors
+  operation.buffer_uses = buffer_uses
   @entries.push(:submission(id))
 }
 
@@ -57,6 +78,12 @@ fn History.complete(edit self, tag: Id<Tag>) {
   id = @oldest_incomplete(tag) else @add_operation(tag)
   @operations.at(id).completed = @next_number()
   @entries.push(:completion(id))
+}
+
+fn History.release(edit self, tag: Id<Tag>) {
+  id = @oldest_holder(tag) else return @entries.push(:unmatched_release(tag))
+  @operations.at(id).released = @next_number()
+  @entries.push(:release(id))
 }
 
 // Returns the newest operation with this tag. If there's none, it announces the tag's first one.
@@ -80,6 +107,18 @@ fn History.oldest_incomplete(edit self, tag_id: Id<Tag>) -> Id<Operation>? {
   none
 }
 
+fn History.oldest_holder(edit self, tag_id: Id<Tag>) -> Id<Operation>? {
+  edit tag = @tags.at(tag_id)
+  while tag.operations.get(tag.next_to_release) is some(id) {
+    operation = @operations.at(id)
+    if operation.awaits_release() { return id }
+    if operation.is_only_announced() { break }  // It may yet be submitted with buffers.
+    tag.next_to_release += 1
+  }
+
+  none
+}
+
 fn History.intern_tag(edit self, name: Str) -> Id<Tag> { @tags.find_or_add_by(name, _ => Tag {}) }
 
 fn History.add_operation(edit self, tag: Id<Tag>) -> Id<Operation> {
@@ -87,6 +126,8 @@ fn History.add_operation(edit self, tag: Id<Tag>) -> Id<Operation> {
   @tags.at(tag).operations.push(id)
   id
 }
+
+pub fn Operation.awaits_release(self) -> Bool { not @buffer_uses.is_empty() and @released is none }
 
 // True if it has been named as a predecessor, and nothing else is known of it.
 fn Operation.is_only_announced(self) -> Bool { @submitted is none and @completed is none }

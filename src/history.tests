@@ -39,3 +39,27 @@ test "a predecessor that hasn't been seen is the first operation to get its tag"
   expect predecessors("submit b after=a; submit a; submit a") == [2]
   expect predecessors("submit b after=b") == [1]
 }
+
+// When each operation with the tag `a` was released.
+fn releases(events: Str) -> List<EventNumber?> {
+  history_of(events).tagged("a").map(operation => operation.released)
+}
+
+test "a release notice goes to the oldest operation with its tag that holds buffers" {
+  expect releases("submit a buffers=x; submit a buffers=y; release a") == [3, none]
+  expect releases("submit a; submit a buffers=x; release a") == [none, 3]
+  expect releases("submit a buffers=x; complete a; release b") == [none]
+}
+
+test "a release notice that matches nothing isn't saved up for a later submission" {
+  expect releases("release a; submit a buffers=x") == [none]
+  expect releases("submit a buffers=x; release a; release a; submit a buffers=x") == [2, none]
+  expect releases("submit b after=a; release a; submit a buffers=x; release a") == [4]
+}
+
+test "each use of a buffer is linked to the one before it" {
+  history = history_of("submit a buffers=x; submit b buffers=y; submit c buffers=x,y,z")
+  [a, b, c] = history.operations.ids() else panic("three operations were submitted")
+  expect history.operations.at(c).buffer_uses.map(use => use.previous_user) == [a, b, none]
+  expect history.buffers.by_id.values.map(buffer => copy buffer.users) == [[a, c], [b, c], [c]]
+}
