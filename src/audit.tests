@@ -1,0 +1,64 @@
+import ./helpers { history_of }
+
+// Each finding as its event, the tags of its two operations, and its buffer if it has one.
+fn found(events: Str) -> List<Text> {
+  history = history_of(events)
+  findings_from(history, 1).map(finding => {
+    tag = history.tags.name_of(history.operations.at(finding.operation).tag)
+    other = history.tags.name_of(history.operations.at(finding.other).tag)
+    match finding.kind {
+      :early_completion => "{finding.event} {tag} {other}"
+      :buffer_reuse(buffer) => "{finding.event} {tag} {other} {history.buffers.name_of(buffer)}"
+    }
+  })
+}
+
+test "a completion is reported once for each predecessor that hasn't completed" {
+  expect found("submit a; submit b after=a; complete a; complete b") == []
+  expect found("submit a; submit b after=a; complete b; complete a") == ["3 b a"]
+  expect found("submit a; submit b; submit c after=a,b; complete c") == ["4 c a", "4 c b"]
+  expect found("submit a; submit b; submit c after=a,b; complete a; complete c") == ["5 c b"]
+}
+
+test "an operation that hasn't completed isn't reported" {
+  expect found("submit a; submit b after=a") == []
+}
+
+test "only declared predecessors count" {
+  expect found("submit a; submit b after=a; submit c after=b; complete b; complete c") == ["4 b a"]
+}
+
+test "a predecessor needs an earlier completion, whether or not it was submitted" {
+  expect found("submit b after=a; complete b") == ["2 b a"]
+  expect found("complete a; submit b after=a; complete b") == []
+  expect found("submit b after=a; submit a; complete a; complete b") == []
+  expect found("submit a after=a; complete a") == ["2 a a"]
+}
+
+test "an older operation with the predecessor's tag doesn't stand in for it" {
+  expect found("submit a; complete a; submit a; submit b after=a; complete b") == ["5 b a"]
+}
+
+test "a release notice frees a buffer, and a completion doesn't" {
+  expect found("submit a buffers=x; complete a; release a; submit b buffers=x") == []
+  expect found("submit a buffers=x; complete a; submit b buffers=x; release a") == ["3 b a x"]
+  expect found("submit a buffers=x,y; submit b buffers=x,y,z") == ["2 b a x", "2 b a y"]
+}
+
+test "only the notice for a buffer's latest use frees it" {
+  reused = "submit a buffers=x; submit b buffers=x"
+  expect found("{reused}; release a; submit c buffers=x") == ["2 b a x", "4 c b x"]
+  expect found("{reused}; release b; submit c buffers=x") == ["2 b a x"]
+  expect found("submit a buffers=x; submit a buffers=x; release a; submit c buffers=x")
+    == ["2 a a x", "4 c a x"]
+}
+
+test "naming a buffer twice in one submission isn't a reuse" {
+  expect found("submit a buffers=x,x") == []
+}
+
+test "earlier events' findings can be left out" {
+  history = history_of("submit a buffers=x; submit b buffers=x; submit c buffers=x")
+  expect findings_from(history, 3).map(finding => finding.event) == [3]
+  expect findings_from(history, 4) == []
+}
