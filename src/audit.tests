@@ -4,8 +4,8 @@ import ./helpers { history_of }
 fn found(events: Str) -> List<Text> {
   history = history_of(events)
   findings_from(history, 1).map(finding => {
-    tag = history.tags.name_of(history.operations.at(finding.operation).tag)
-    other = history.tags.name_of(history.operations.at(finding.other).tag)
+    tag = history.tag_of(finding.operation)
+    other = history.tag_of(finding.other)
     match finding.kind {
       :early_completion => "{finding.event} {tag} {other}"
       :buffer_reuse(buffer) => "{finding.event} {tag} {other} {history.buffers.name_of(buffer)}"

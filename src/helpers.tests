@@ -1,5 +1,5 @@
 import ./history { History }
-import ./trace
+import ./chunk
 
 // Turns "submit a; complete a" into the lines of a trace, numbered from `first`.
 pub fn numbered(events: Str, first: Int = 1) -> Text {
@@ -10,9 +10,6 @@ pub fn numbered(events: Str, first: Int = 1) -> Text {
 
 pub fn history_of(events: Str) -> History {
   var history = History.new()
-  for line in numbered(events).lines() {
-    history.record(trace.parse_line(line) else panic("each line has an event"))
-  }
-
+  expect chunk.apply(edit history, numbered(events)).refusal is none
   history
 }

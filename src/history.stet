@@ -37,12 +37,21 @@ pub type History {
   pub readonly buffers: NamedIdMap<Text, Buffer> = NamedIdMap.new(),
 }
 
+pub type Outcome = added | repeated
+
+pub type OutOfSequence = gap(expected: EventNumber, found: EventNumber) | conflict(EventNumber)
+
 pub fn History.new() -> History { History {} }
 
 pub fn History.next_number(self) -> EventNumber { @entries.size + 1 }
 
-pub fn History.record(edit self, event: Event) {
-  require event.number == @next_number()
+// Adds the trace's next event, or recognizes an earlier one. It fails on any other.
+pub fn History.record(edit self, event: Event) -> Outcome {
+  if event.number > @next_number() { fail OutOfSequence.gap(@next_number(), event.number) }
+  if event.number < @next_number() {
+    if not @has_event(event) { fail OutOfSequence.conflict(event.number) }
+    return :repeated
+  }
 
   tag = @intern_tag(event.tag)
   match event.action {
@@ -50,6 +59,31 @@ pub fn History.record(edit self, event: Event) {
     :complete => @complete(tag)
     :release => @release(tag)
   }
+
+  :added
+}
+
+// True if the event with this number is in the history, and is the same in every part.
+pub fn History.has_event(self, event: Event) -> Bool {
+  entry = @entries.get(event.number - 1) else return false
+  match (event.action, entry) {
+    (:submit(submission), :submission(id)) => @tag_of(id) == event.tag
+      and @predecessor_names(id) == submission.predecessors
+      and @buffer_names(id) == submission.buffers
+    (:complete, :completion(id)) | (:release, :release(id)) => @tag_of(id) == event.tag
+    (:release, :unmatched_release(tag)) => @tags.name_of(tag) == event.tag
+    else => false
+  }
+}
+
+pub fn History.tag_of(self, id: Id<Operation>) -> Str { @tags.name_of(@operations.at(id).tag) }
+
+pub fn History.predecessor_names(self, id: Id<Operation>) -> List<Str> {
+  @operations.at(id).predecessors.map(predecessor => @tag_of(predecessor))
+}
+
+pub fn History.buffer_names(self, id: Id<Operation>) -> List<Str> {
+  @operations.at(id).buffer_uses.map(use => @buffers.name_of(use.buffer)[..])
 }
 
 fn History.submit(edit self, tag: Id<Tag>, submission: Submission) {
