@@ -1,10 +1,106 @@
 // These tests run the real main on a simulated machine.
-import server/scenarios { CommandResult, run_command }
+import server/scenarios { CommandResult, becomes_true, run_command, start_command, write_file }
+import ./helpers { numbered }
 
-test "a trace's syntax is checked" with scenarios {
-  files: List<(Str, [u8])> = [("good", "1 submit a\n"), ("bad", "submit a\n")]
+const first_part = """
+  # Two sends and a flush.
+  1 submit send-a buffers=page-0
+  2 submit flush after=send-a
+  3 complete flush
+
+  """
+
+const second_part = """
+  4 complete send-a
+  5 submit send-b buffers=page-0,page-1
+  6 release send-a
+
+  """
+
+const early_line = "3: early completion: flush@2 completed before send-a@1\n"
+const reuse_line = "5: buffer reuse: send-b@5 took page-0 before send-a@1 released it\n"
+
+// Runs a test's commands on a machine that has the two parts of a trace, and an empty store in db.
+fn with_tool(scene: fn()) {
+  files: List<(Str, [u8])> = [("first", first_part), ("second", second_part)]
   scenarios.run(main, autostart: false, files: files, () => {
-    expect run_command("good") == CommandResult {}
-    expect run_command("bad").exit_code == 3
+    expect run_command("ingest db -").exit_code == 0
+    scene()
+  })
+}
+
+fn failure(exit_code: Int, message: Str) -> CommandResult {
+  CommandResult { exit_code, stderr: "ring-audit: {message}\n" }
+}
+
+test "a trace that's split across runs is audited as one" with scenarios {
+  with_tool(() => {
+    expect run_command("ingest db first")
+      == CommandResult { stdout: early_line, stderr: "first: 3 new events, 0 already ingested\n" }
+    expect run_command("ingest db second")
+      == CommandResult { stdout: reuse_line, stderr: "second: 3 new events, 0 already ingested\n" }
+  })
+}
+
+test "a chunk that's ingested again adds nothing, under any name" with scenarios {
+  with_tool(() => {
+    expect run_command("ingest db first second").stdout == early_line + reuse_line
+    expect run_command("ingest db -", input: first_part)
+      == CommandResult { stderr: "-: 0 new events, 3 already ingested\n" }
+  })
+}
+
+test "a half-written line waits until the file has grown" with scenarios {
+  with_tool(() => {
+    write_file("live", "1 submit 12\n2 submit 123 after=12\n3 complete 12")
+    stderr = """
+      live: 2 new events, 0 already ingested
+      live: the last line has no newline yet, so it wasn't ingested
+
+      """
+
+    expect run_command("ingest db live") == CommandResult { stderr }
+
+    write_file("live", "1 submit 12\n2 submit 123 after=12\n3 complete 123\n")
+    expect run_command("ingest db live") == CommandResult {
+      stdout: "3: early completion: 123@2 completed before 12@1\n",
+      stderr: "live: 1 new event, 2 already ingested\n",
+    }
+  })
+}
+
+test "lines from a pipe are saved and audited as they arrive" with scenarios {
+  with_tool(() => {
+    process = start_command("ingest db -")
+    process.type_text(first_part + "4 comp")
+    expect becomes_true(1s, () => process.stdout() == early_line)
+    process.type_text("lete send-a\n5 submit send-b buffers=page-0,page-1\n")
+    expect becomes_true(1s, () => process.stdout() == early_line + reuse_line)
+
+    process.signal(:kill)
+    expect run_command("ingest db second").stderr.ends_with("1 new event, 2 already ingested\n")
+  })
+}
+
+test "a refused line is named, and the events before it are kept" with scenarios {
+  with_tool(() => {
+    expect run_command("ingest db second first")
+      == failure(3, "second:1: expected event 1, but found event 4")
+    expect run_command("ingest db -", input: first_part + "4 complete\n") == CommandResult {
+      ..failure(3, "-:5: expected a tag, with no comma or equals sign"),
+      stdout: early_line,
+    }
+
+    expect run_command("ingest db -", input: numbered("submit other"))
+      == failure(3, "-:1: event 1 differs from the one that was ingested")
+    expect run_command("ingest db second").stdout == reuse_line
+  })
+}
+
+test "a wrong command line or a missing file exits with 2" with scenarios {
+  with_tool(() => {
+    expect run_command("ingest db third") == failure(2, "third: no such file or folder")
+    expect run_command("ingest db").exit_code == 2
+    expect run_command("ingest first second").exit_code == 2
   })
 }

@@ -1,0 +1,44 @@
+// Keeps a history in a folder. The log of ingested chunks is the only thing that's saved, and the
+// history and its indexes are rebuilt from it. It has no checkpoints, since the history keeps every
+// event, and so a snapshot would be no smaller.
+import error
+import server/wal
+import ./chunk { Applied }
+import ./history { History }
+
+const log_name = "trace"
+
+// While this is open, no other process can ingest into the folder.
+pub unique type Store { pub readonly history: History, log: wal.BlockingLog }
+
+// Creates the folder and the log if they're missing.
+pub fn open(folder: Path) -> Store {
+  var history = History.new()
+  var log = wal.open_blocking(folder, log_name, record => replay(edit history, record))
+
+  // Otherwise an event could be reported as already ingested, and then be lost.
+  if not log.repair() {
+    fail error.other("the log can't be made safe again after a crash")
+  }
+
+  Store { history, log }
+}
+
+// Takes no lock, so it can run during an ingestion.
+pub fn read(folder: Path) -> History {
+  var history = History.new()
+  wal.read(folder, log_name, record => replay(edit history, record))
+  history
+}
+
+// Returns once the chunk's new events are on disk. If it fails, the history in memory may be ahead
+// of the log, so the Store must not be used again.
+pub fn Store.add_chunk(edit self, lines: [u8]) -> Applied {
+  applied = chunk.apply(edit @history, lines)
+  if not applied.new_lines.is_empty() { @log.append(applied.new_lines) }
+  applied
+}
+
+fn replay(edit history: History, record: [u8]) -> Bool {
+  chunk.apply(edit history, record).refusal is none
+}
