@@ -23,10 +23,7 @@ pub fn ingest(edit store: Store, take input: io.Reader) -> Summary {
     applied = store.add_chunk(input.buffered()[..size])
     input.skip(size)
 
-    findings = audit.findings_from(store.history, first)
-    io.with_stdout(add => {
-      for finding in findings { add(report.finding_line(store.history, finding)) }
-    })
+    report.print_findings(store.history, audit.findings_from(store.history, first))
 
     line_number += applied.accepted_lines
     if applied.refusal is some(refusal) { fail RefusedLine { line_number, refusal } }

@@ -3,19 +3,23 @@ import cli
 import error
 import io
 import system
+import ./history { History }
 import ./ingest { RefusedLine }
+import ./query { Filter, UnknownName }
 import ./report
 import ./store
 
 // Audits the recorded submissions and completions of an I/O ring.
 type Command =
   | ingest(store: cli.File, traces: Traces)  // add trace files to a store, or - for standard input
+  | findings(store: cli.File, Filter)        // list the findings, and exit with 1 if there are any
 
 Command is cli.Cli
 
 type Traces = List<cli.FileOrDash> where it.size > 0, "needs a trace file"
 
 const exit_ok: u8 = 0
+const exit_has_findings: u8 = 1
 const exit_failed: u8 = 2
 const exit_trace_refused: u8 = 3
 
@@ -24,14 +28,24 @@ fn main() -> u8 {
   run(command) catch e {
     match e {
       io.Error(problem) => report_error(exit_failed, problem.unquoted())
-      error.Error(problem) => report_error(exit_failed, problem.operator_message())
+      error.Error(problem) => {
+        report_error(exit_failed, "{command.store_name()}: {report.store_message(problem)}")
+      }
+      UnknownName(problem) => report_error(exit_failed, report.unknown_name_message(problem))
     }
+  }
+}
+
+fn Command.store_name(self) -> Str {
+  match self {
+    :ingest(folder, _) | :findings(folder, _) => folder.text()
   }
 }
 
 fn run(command: Command) -> u8 {
   match command {
     :ingest(folder, traces) => ingest_traces(folder.path(), traces)
+    :findings(folder, filter) => list_findings(store.read(folder.path()), filter)
   }
 }
 
@@ -45,13 +59,19 @@ fn ingest_traces(folder: Path, traces: [cli.FileOrDash]) -> u8 {
     }
 
     added = summary.new_events.with_noun("new event", "new events")
-    io.print_error("{name}: {added}, {summary.repeated_events} already ingested")
+    io.print_error("{name}: {added}, {summary.repeated_events.with_commas()} already ingested")
     if summary.has_unfinished_line {
       io.print_error("{name}: the last line has no newline yet, so it wasn't ingested")
     }
   }
 
   exit_ok
+}
+
+fn list_findings(history: History, filter: Filter) -> u8 {
+  findings = query.findings(history, filter)
+  report.print_findings(history, findings)
+  if findings.is_empty() { exit_ok } else { exit_has_findings }
 }
 
 // Prints the message on standard error, with any control characters escaped, and returns the code.

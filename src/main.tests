@@ -104,3 +104,34 @@ test "a wrong command line or a missing file exits with 2" with scenarios {
     expect run_command("ingest first second").exit_code == 2
   })
 }
+
+test "findings are listed by the tag of either operation, by buffer, or by both" with scenarios {
+  with_tool(() => {
+    expect run_command("findings db") == CommandResult {}
+    expect run_command("ingest db first second").exit_code == 0
+
+    for (filter, stdout) in [
+      ("", early_line + reuse_line),
+      ("--tag send-a", early_line + reuse_line),
+      ("--tag flush", early_line),
+      ("--tag send-b", reuse_line),
+      ("--buffer page-0", reuse_line),
+      ("--tag send-a --buffer page-0", reuse_line),
+    ] {
+      expect run_command("findings db {filter}") == CommandResult { exit_code: 1, stdout }
+    }
+
+    expect run_command("findings db --buffer page-1") == CommandResult {}
+    expect run_command("findings db --tag flush --buffer page-0") == CommandResult {}
+  })
+}
+
+test "a mistyped name isn't taken for one that has no findings" with scenarios {
+  with_tool(() => {
+    expect run_command("ingest db first").exit_code == 0
+    expect run_command("findings db --tag flsh") == failure(2, "the history has no tag named flsh")
+    expect run_command("findings db --buffer flush")
+      == failure(2, "the history has no buffer named flush")
+    expect run_command("findings bd") == failure(2, "bd: there's no store here")
+  })
+}
