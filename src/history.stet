@@ -76,9 +76,14 @@ pub fn History.has_event(self, event: Event) -> Bool {
   }
 }
 
+pub fn History.is_free(self, buffer: Id<Buffer>) -> Bool {
+  latest = @buffers.at(buffer).users.last() else return true
+  @operations.at(latest).released is not none
+}
+
 pub fn History.tag_of(self, id: Id<Operation>) -> Str { @tags.name_of(@operations.at(id).tag) }
 
-pub fn History.predecessor_names(self, id: Id<Operation>) -> List<Str> {
+fn History.predecessor_names(self, id: Id<Operation>) -> List<Str> {
   @operations.at(id).predecessors.map(predecessor => @tag_of(predecessor))
 }
 

@@ -13,6 +13,8 @@ import ./store
 type Command =
   | ingest(store: cli.File, traces: Traces)  // add trace files to a store, or - for standard input
   | findings(store: cli.File, Filter)        // list the findings, and exit with 1 if there are any
+  | history(store: cli.File, Filter)         // list the operations
+  | status(store: cli.File)                  // count what a store holds
 
 Command is cli.Cli
 
@@ -38,7 +40,8 @@ fn main() -> u8 {
 
 fn Command.store_name(self) -> Str {
   match self {
-    :ingest(folder, _) | :findings(folder, _) => folder.text()
+    :ingest(folder, _) | :findings(folder, _) | :history(folder, _) | :status(folder) =>
+      folder.text()
   }
 }
 
@@ -46,6 +49,8 @@ fn run(command: Command) -> u8 {
   match command {
     :ingest(folder, traces) => ingest_traces(folder.path(), traces)
     :findings(folder, filter) => list_findings(store.read(folder.path()), filter)
+    :history(folder, filter) => list_operations(store.read(folder.path()), filter)
+    :status(folder) => show_status(store.read(folder.path()))
   }
 }
 
@@ -72,6 +77,16 @@ fn list_findings(history: History, filter: Filter) -> u8 {
   findings = query.findings(history, filter)
   report.print_findings(history, findings)
   if findings.is_empty() { exit_ok } else { exit_has_findings }
+}
+
+fn list_operations(history: History, filter: Filter) -> u8 {
+  report.print_operations(history, query.operations(history, filter))
+  exit_ok
+}
+
+fn show_status(history: History) -> u8 {
+  report.print_totals(query.totals(history))
+  exit_ok
 }
 
 // Prints the message on standard error, with any control characters escaped, and returns the code.

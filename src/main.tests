@@ -135,3 +135,43 @@ test "a mistyped name isn't taken for one that has no findings" with scenarios {
     expect run_command("findings bd") == failure(2, "bd: there's no store here")
   })
 }
+
+test "operations are listed by tag, by buffer, or by both" with scenarios {
+  send_a = "send-a@1 buffers=page-0 completed=4 released=6\n"
+  flush = "flush@2 after=send-a@1 completed=3\n"
+  send_b = "send-b@5 buffers=page-0,page-1\n"
+  with_tool(() => {
+    expect run_command("ingest db first second").exit_code == 0
+
+    for (filter, stdout) in [
+      ("", send_a + flush + send_b),
+      ("--tag flush", flush),
+      ("--buffer page-0", send_a + send_b),
+      ("--tag send-b --buffer page-0", send_b),
+    ] {
+      expect run_command("history db {filter}") == CommandResult { stdout }
+    }
+
+    expect run_command("history db --tag x") == failure(2, "the history has no tag named x")
+  })
+}
+
+test "events that match nothing are kept and counted" with scenarios {
+  with_tool(() => {
+    input = numbered("complete lost; release send-a; submit c after=d buffers=e; release c", 7)
+    expect run_command("ingest db first second -", input: input).exit_code == 0
+    expect run_command("history db").stdout
+      .ends_with("lost@? completed=7\nd@?\nc@9 after=d@? buffers=e released=10\n")
+
+    expect run_command("status db").stdout.lines() == [
+      "events: 10",
+      "submissions: 4",
+      "in flight: 2",
+      "unmatched completions: 1",
+      "unmatched releases: 1",
+      "buffers: 3",
+      "buffers not free: 2",
+      "findings: 2",
+    ]
+  })
+}

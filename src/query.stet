@@ -1,8 +1,8 @@
-// Selects findings by tag and by buffer.
+// Selects findings and operations by tag and by buffer, and counts them.
 import cli
 import idmap { Id }
 import ./audit { Finding }
-import ./history { Buffer, History, Tag }
+import ./history { Buffer, History, Operation, Tag }
 
 pub data Filter {
   tag: Text?,     // only those that involve this tag
@@ -13,6 +13,17 @@ pub Filter is cli.Cli { tag as "--tag TAG", buffer as "--buffer NAME" }
 
 // This is a failure, so that a mistyped name doesn't look like one that has no findings.
 pub type UnknownName = tag(Text) | buffer(Text)
+
+pub data Totals {
+  events: Size,
+  submissions: Size,
+  in_flight: Size,
+  unmatched_completions: Size,
+  unmatched_releases: Size,
+  buffers: Size,
+  held_buffers: Size,
+  findings: Size,
+}
 
 // A finding involves the tags of both its operations.
 pub fn findings(history: History, filter: Filter) -> List<Finding> {
@@ -30,6 +41,33 @@ pub fn findings(history: History, filter: Filter) -> List<Finding> {
   }
 
   selected
+}
+
+pub fn operations(history: History, filter: Filter) -> List<Id<Operation>> {
+  match (filter.tag, filter.buffer) {
+    (none, none) => history.operations.ids()
+    (some(tag), none) => history.tags.at(find_tag(history, tag)).operations
+    (none, some(buffer)) => history.buffers.at(find_buffer(history, buffer)).users
+    (some(name), some(buffer)) => {
+      tag = find_tag(history, name)
+      users = history.buffers.at(find_buffer(history, buffer)).users
+      users.filter(id => history.operations.at(id).tag == tag)
+    }
+  }
+}
+
+pub fn totals(history: History) -> Totals {
+  all = history.operations.values
+  Totals {
+    events: history.entries.size,
+    submissions: all.count(each => each.submitted is not none),
+    in_flight: all.count(each => each.submitted is not none and each.completed is none),
+    unmatched_completions: all.count(each => each.submitted is none and each.completed is not none),
+    unmatched_releases: history.entries.count(entry => entry is :unmatched_release(_)),
+    buffers: history.buffers.by_id.size(),
+    held_buffers: history.buffers.by_id.ids().count(buffer => not history.is_free(buffer)),
+    findings: audit.findings_from(history, 1).size,
+  }
 }
 
 fn find_tag(history: History, name: Str) -> Id<Tag> {

@@ -5,7 +5,7 @@ import io
 import ./audit { Finding }
 import ./chunk { Refusal }
 import ./history { History, Operation }
-import ./query { UnknownName }
+import ./query { Totals, UnknownName }
 
 pub fn print_findings(history: History, findings: [Finding]) {
   io.with_stdout(add => for finding in findings { add(finding_line(history, finding)) })
@@ -21,6 +21,37 @@ fn finding_line(history: History, finding: Finding) -> Text {
       "{finding.event}: buffer reuse: {operation} took {name} before {other} released it\n"
     }
   }
+}
+
+pub fn print_operations(history: History, operations: [Id<Operation>]) {
+  io.with_stdout(add => for id in operations { add(operation_line(history, id)) })
+}
+
+fn operation_line(history: History, id: Id<Operation>) -> Text {
+  operation = history.operations.at(id)
+  var line = label(history, id)
+  if not operation.predecessors.is_empty() {
+    line.add(" after={operation.predecessors.map(other => label(history, other)).join(",")}")
+  }
+
+  if not operation.buffer_uses.is_empty() {
+    line.add(" buffers={history.buffer_names(id).join(",")}")
+  }
+
+  if operation.completed is some(number) { line.add(" completed={number}") }
+  if operation.released is some(number) { line.add(" released={number}") }
+  line + "\n"
+}
+
+pub fn print_totals(totals: Totals) {
+  Console.print("events: {totals.events}")
+  Console.print("submissions: {totals.submissions}")
+  Console.print("in flight: {totals.in_flight}")
+  Console.print("unmatched completions: {totals.unmatched_completions}")
+  Console.print("unmatched releases: {totals.unmatched_releases}")
+  Console.print("buffers: {totals.buffers}")
+  Console.print("buffers not free: {totals.held_buffers}")
+  Console.print("findings: {totals.findings}")
 }
 
 pub fn refusal_message(refusal: Refusal) -> Text {
