@@ -1,6 +1,7 @@
 // These tests run the real main on a simulated machine.
 import server/scenarios { CommandResult, becomes_true, run_command, start_command, write_file }
 import ./helpers { numbered }
+import ./model
 
 const first_part = """
   # Two sends and a flush.
@@ -173,5 +174,40 @@ test "events that match nothing are kept and counted" with scenarios {
       "buffers not free: 2",
       "findings: 2",
     ]
+  })
+}
+
+test "generated traces have the model's findings" (steps: List<model.Step>) with scenarios {
+  with_tool(() => {
+    result = run_command("ingest db -", input: model.lines(steps, 0, steps.size))
+    expect result.exit_code == 0 and result.stdout == model.findings(steps)
+  })
+}
+
+test "overlapping chunks give the model's findings, under every filter" (
+  seed: u32,
+  chunks: [(u8, u8); 4],
+) with scenarios {
+  steps = model.random_steps(seed, 100)
+  with_tool(() => {
+    var done = 0
+    for (overlap, size) in chunks {
+      start = max(done - Int(overlap), 0)
+      end = min(start + Int(size), steps.size)
+      expect run_command("ingest db -", input: model.lines(steps, start, end)).exit_code == 0
+      done = max(done, end)
+      expect run_command("findings db").stdout == model.findings(steps[..done])
+    }
+
+    expect run_command("ingest db -", input: model.lines(steps, done, steps.size)).exit_code == 0
+    expect run_command("findings db").stdout == model.findings(steps)
+    for tag in model.Tag.all {
+      expect run_command("findings db --tag {tag.name}").stdout == model.findings(steps, tag)
+    }
+
+    for buffer in model.Buffer.all {
+      expect run_command("findings db --buffer {buffer.name}").stdout
+        == model.findings(steps, only_buffer: buffer)
+    }
   })
 }
