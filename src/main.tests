@@ -211,3 +211,13 @@ test "overlapping chunks give the model's findings, under every filter" (
     }
   })
 }
+
+test "a finding reads the same after its predecessor has been submitted" with scenarios {
+  line = "2: early completion: b@1 completed before a@?\n"
+  with_tool(() => {
+    expect run_command("ingest db -", input: numbered("submit b after=a; complete b")).stdout
+      == line
+    expect run_command("ingest db -", input: numbered("submit a", 3)).exit_code == 0
+    expect run_command("findings db").stdout == line
+  })
+}

@@ -59,7 +59,12 @@ pub fn findings(steps: [Step], only_tag: Tag? = none, only_buffer: Buffer? = non
           continue
         }
 
-        label = if start is some(i) and steps[i] is :submit(_, _, _) { "{i + 1}" } else { "?" }
+        label = if start is some(i) and i < at and steps[i] is :submit(_, _, _) {
+          "{i + 1}"
+        } else {
+          "?"
+        }
+
         text.add("{at + 1}: early completion: {tag.name}@{submitted + 1} ")
         text.add("completed before {other.name}@{label}\n")
       }

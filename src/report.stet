@@ -6,6 +6,7 @@ import ./audit { Finding }
 import ./chunk { Refusal }
 import ./history { History, Operation }
 import ./query { Totals, UnknownName }
+import ./trace { EventNumber }
 
 pub fn print_findings(history: History, findings: [Finding]) {
   io.with_stdout(add => for finding in findings { add(finding_line(history, finding)) })
@@ -13,7 +14,7 @@ pub fn print_findings(history: History, findings: [Finding]) {
 
 fn finding_line(history: History, finding: Finding) -> Text {
   operation = label(history, finding.operation)
-  other = label(history, finding.other)
+  other = label_as_of(history, finding.other, finding.event)
   match finding.kind {
     :early_completion => "{finding.event}: early completion: {operation} completed before {other}\n"
     :buffer_reuse(buffer) => {
@@ -82,4 +83,14 @@ pub fn unknown_name_message(unknown: UnknownName) -> Text {
 fn label(history: History, id: Id<Operation>) -> Text {
   tag = history.tag_of(id)
   if history.operations.at(id).submitted is some(number) { "{tag}@{number}" } else { "{tag}@?" }
+}
+
+// Leaves out a submission that came after the event, so that a finding reads the same however much
+// of the trace has been ingested.
+fn label_as_of(history: History, id: Id<Operation>, event: EventNumber) -> Text {
+  if history.operations.at(id).submitted is some(number) and number > event {
+    return "{history.tag_of(id)}@?"
+  }
+
+  label(history, id)
 }
