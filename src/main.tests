@@ -1,5 +1,8 @@
 // These tests run the real main on a simulated machine.
-import server/scenarios { CommandResult, becomes_true, run_command, start_command, write_file }
+import server/scenarios {
+  CommandResult, becomes_true, check_all_or_nothing, check_concurrent, power_loss, read_file_bytes,
+  run_command, set_disk_fault, start_command, write_file,
+}
 import ./helpers { numbered }
 import ./model
 
@@ -220,4 +223,85 @@ test "a finding reads the same after its predecessor has been submitted" with sc
     expect run_command("ingest db -", input: numbered("submit a", 3)).exit_code == 0
     expect run_command("findings db").stdout == line
   })
+}
+
+const reads: List<Text> = ["history db", "findings db", "status db"]
+const log_files: List<Text> = ["db/trace.0", "db/trace.1", "db/trace.torn"]
+
+test "whatever fails, a chunk is ingested whole or not at all" with scenarios {
+  with_tool(() => {
+    expect run_command("ingest db first").exit_code == 0
+    check_all_or_nothing("ingest db second", reads: reads, ignored_files: log_files)
+  })
+}
+
+test "whatever fails, running the command again loses nothing and repeats nothing" with scenarios {
+  with_tool(() => {
+    expect run_command("ingest db first second").exit_code == 0
+
+    // This store doesn't exist yet, so its creation can fail too.
+    interrupted = simulate(() => run_command("ingest new first second"))
+    if interrupted.exit_code != 0 { expect run_command("ingest new first second").exit_code == 0 }
+    power_loss()
+
+    for command in ["history", "findings", "status"] {
+      expect run_command("{command} new") == run_command("{command} db")
+    }
+  })
+}
+
+test "a finding that was printed survives any failure" with scenarios {
+  with_tool(() => {
+    printed = simulate(() => run_command("ingest db first second")).stdout
+    power_loss()
+    expect run_command("findings db").stdout.starts_with(printed)
+  })
+}
+
+test "a chunk that can't be saved isn't reported as ingested" with scenarios {
+  with_tool(() => {
+    set_disk_fault(each(:full, :error))
+    failed = run_command("ingest db first")
+    expect failed.exit_code == 2 and failed.stdout == ""
+
+    set_disk_fault(:ok)
+    expect run_command("ingest db first").stdout == early_line
+  })
+}
+
+// Leaves out the zeros that the log keeps as room to grow, since opening it trims them.
+fn log_contents() -> List<List<u8>> {
+  log_files.filter_map(name => read_file_bytes(name)).map(log => log.filter(byte => byte != 0))
+}
+
+test "a repeated chunk isn't written to the log again" with scenarios {
+  with_tool(() => {
+    expect run_command("ingest db first").exit_code == 0
+    before = log_contents()
+    expect run_command("ingest db first first").exit_code == 0
+    expect log_contents() == before
+  })
+}
+
+test "a damaged store is refused" with scenarios {
+  with_tool(() => {
+    expect run_command("ingest db first second").exit_code == 0
+    var log = read_file_bytes("db/trace.0") else panic("the store has a log")
+    log[log.find_bytes("send-a") else panic("the log holds the trace's lines")] = 'S'
+    write_file("db/trace.0", log)
+
+    expect run_command(each("findings db", "ingest db second"))
+      == failure(2, "db: this store is damaged, so ingest the trace into a new one")
+  })
+}
+
+test "two commands at once act as if one ran after the other" with scenarios {
+  (one, other) = each(
+    ("ingest db first", "ingest db first"),
+    ("ingest db first", "ingest db second"),
+    ("ingest db first", "findings db"),
+    ("history db", "ingest db first"),
+  )
+
+  with_tool(() => check_concurrent(one, other, reads: reads, busy: ["another process"]))
 }
