@@ -56,6 +56,12 @@ pub fn parse_line(line: [u8]) -> Event? {
     }
   }
 
+  // A vectored write may name one buffer twice, and that isn't a reuse.
+  if edit action is :submit(submission) {
+    sort_unique(edit submission.predecessors)
+    sort_unique(edit submission.buffers)
+  }
+
   Event { number, tag, action }
 }
 
@@ -73,8 +79,9 @@ fn add_names(edit names: List<Str>, list: Str) {
     if not is_name(name) { fail SyntaxError.bad_list }
     names.push(name)
   }
+}
 
-  // A vectored write may name one buffer twice, and that isn't a reuse.
+fn sort_unique(edit names: List<Str>) {
   names.sort()
   names.dedup()
 }

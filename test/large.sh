@@ -1,0 +1,77 @@
+#!/bin/sh
+# Runs the built program, $PROGRAM, on a long trace, kills it partway and resumes it. It also tries
+# a line that's longer than a chunk. It runs in an empty folder.
+set -eu
+
+# This is modest, because a development build checks all of an IdMap at each addition to it.
+# slow/huge.sh runs the same test at full size.
+sends=${SENDS:-50000}
+
+expect_same() {
+  [ "$1" = "$2" ] || { echo "expected '$2', but got '$1'"; exit 1; }
+}
+
+count() { "$PROGRAM" status "$1" | sed -n "s/^$2: //p"; }
+
+# `findings` exits with 1 when it lists any.
+findings() {
+  code=0
+  "$PROGRAM" findings "$@" > found || code=$?
+  expect_same "$code" 1
+}
+
+# The sends take turns with 64 buffers. Each 1,000th waits for a flush that never completes, and
+# each 5,000th gets no release notice. The findings are written down as they're made.
+awk -v sends="$sends" 'BEGIN {
+  for (i = 0; i < sends; i++) {
+    page = "page-" i % 64
+    early = i % 1000 == 0
+    printf "%d submit send-%d after=%s buffers=%s\n", ++n, i, early ? "flush" : "send-" (i - 1), page
+    label = "send-" i "@" n
+    if (holder[page]) {
+      print n ": buffer reuse: " label " took " page " before " holder[page] " released it" > "expected"
+    }
+
+    printf "%d complete send-%d\n", ++n, i
+    if (early) print n ": early completion: " label " completed before flush@?" > "expected"
+    holder[page] = i % 5000 == 0 ? label : ""
+    if (!holder[page]) printf "%d release send-%d\n", ++n, i
+  }
+}' > trace
+events=$(($(wc -l < trace)))
+
+# The first run is fed part of the trace through a pipe that stays open, and is killed as it works.
+mkfifo pipe
+"$PROGRAM" ingest store pipe > /dev/null &
+auditor=$!
+exec 3> pipe
+head -n "$sends" trace >&3
+kill -9 "$auditor"
+wait "$auditor" || true
+exec 3>&-
+
+saved=$(count store events)
+[ "$saved" -gt 0 ] && [ "$saved" -lt "$events" ] || { echo "$saved events were saved"; exit 1; }
+
+# The later runs get the whole trace in several files, twice.
+split -l "$sends" trace part.
+"$PROGRAM" ingest store part.* > /dev/null
+expect_same "$("$PROGRAM" ingest store trace)" ""
+expect_same "$(count store events)" "$events"
+
+findings store
+cmp found expected
+findings store --buffer page-8
+grep ' page-8 ' expected | cmp - found
+findings store --tag send-5000
+grep ' send-5000@' expected | cmp - found
+expect_same "$("$PROGRAM" history store --tag send-1)" \
+  "send-1@3 after=send-0@1 buffers=page-1 completed=4 released=5"
+
+# One operation with as many predecessors as there were sends, each in a field of its own.
+awk -v sends="$sends" 'BEGIN {
+  printf "1 submit barrier"
+  for (i = 0; i < sends; i++) printf " after=journal-write-%d", i
+  print "\n2 complete journal-write-7\n3 complete barrier"
+}' | "$PROGRAM" ingest wide - > /dev/null
+expect_same "$(count wide findings)" $((sends - 1))
