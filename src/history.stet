@@ -1,4 +1,6 @@
 // What a trace's events say about its operations, indexed by tag and by buffer.
+must only panic explicitly
+
 import idmap { Id, IdMap, NamedIdMap }
 import ./trace { Event, EventNumber, Submission }
 
@@ -23,6 +25,8 @@ pub data Tag {
 
 pub data Buffer { users: List<Id<Operation>> = [] }  // oldest first
 
+type Buffers = NamedIdMap<Text, Buffer>
+
 // What an event turned out to be about.
 pub type Entry =
   | submission(Id<Operation>)
@@ -36,6 +40,43 @@ pub type History {
   pub readonly tags: NamedIdMap<Text, Tag> = NamedIdMap.new(),
   pub readonly buffers: NamedIdMap<Text, Buffer> = NamedIdMap.new(),
 }
+  // Every stored id finds its value, and a tag lists only its own operations.
+  claim every id: Id<Operation> {
+    if @operations.get(id) is some(operation) {
+      @tags.has(operation.tag)
+        and every other in operation.predecessors { @operations.has(other) }
+        and every use in operation.buffer_uses {
+          @buffers.has(use.buffer) and if use.previous_user is some(user) { @operations.has(user) }
+        }
+    }
+  }
+  claim every tag: Id<Tag> {
+    if @tags.has(tag) {
+      every id in @tags.at(tag).operations { @operations.has(id) and @operations.at(id).tag == tag }
+    }
+  }
+  claim every buffer: Id<Buffer> {
+    if @buffers.has(buffer) {
+      every id in @buffers.at(buffer).users { @operations.has(id) }
+    }
+  }
+
+  // Each event belongs to one operation, and an operation has at most one event of each kind.
+  claim every at, entry in @entries {
+    match entry {
+      :submission(id) => @operations.has(id) and @operations.at(id).submitted == at + 1
+      :completion(id) => @operations.has(id) and @operations.at(id).completed == at + 1
+      :release(id) => @operations.has(id) and @operations.at(id).released == at + 1
+      :unmatched_release(tag) => @tags.has(tag)
+    }
+  }
+  claim every id: Id<Operation> {
+    if @operations.get(id) is some(operation) {
+      (if operation.submitted is some(n) { @entries.get(n - 1) == Entry.submission(id) })
+        and (if operation.completed is some(n) { @entries.get(n - 1) == Entry.completion(id) })
+        and (if operation.released is some(n) { @entries.get(n - 1) == Entry.release(id) })
+    }
+  }
 
 pub type Outcome = added | repeated
 
@@ -77,33 +118,38 @@ pub fn History.has_event(self, event: Event) -> Bool {
 }
 
 pub fn History.is_free(self, buffer: Id<Buffer>) -> Bool {
+  proved require @buffers.has(buffer)
+
   latest = @buffers.at(buffer).users.last() else return true
   @operations.at(latest).released is not none
 }
 
-pub fn History.tag_of(self, id: Id<Operation>) -> Str { @tags.name_of(@operations.at(id).tag) }
+pub fn History.tag_of(self, id: Id<Operation>) -> Str {
+  proved require @operations.has(id)
+
+  @tags.name_of(@operations.at(id).tag)
+}
 
 fn History.predecessor_names(self, id: Id<Operation>) -> List<Str> {
+  proved require @operations.has(id)
+
   @operations.at(id).predecessors.map(predecessor => @tag_of(predecessor))
 }
 
 pub fn History.buffer_names(self, id: Id<Operation>) -> List<Str> {
+  proved require @operations.has(id)
+
   @operations.at(id).buffer_uses.map(use => @buffers.name_of(use.buffer)[..])
 }
 
 fn History.submit(edit self, tag: Id<Tag>, submission: Submission) {
+  proved require @tags.has(tag)
+
   // These are found first, so that an operation can depend on the last one that had its own tag.
-  var predecessors = List<Id<Operation>>()
-  for name in submission.predecessors { predecessors.push(@predecessor_named(name)) }
-
-  var buffer_uses = List<BufferUse>()
-  for name in submission.buffers {
-    buffer = @buffers.find_or_add_by(name, _ => Buffer {})
-    buffer_uses.push(BufferUse { buffer, previous_user: @buffers.at(buffer).users.last() })
-  }
-
+  predecessors = @predecessors_named(submission.predecessors)
   id = @announced_operation(tag) else @add_operation(tag)
-  for use in buffer_uses { @buffers.at(use.buffer).users.push(id) }
+  buffer_uses = next_uses(edit @buffers, submission.buffers)
+  add_user(edit @buffers, buffer_uses, id)
 
   number = @next_number()
   edit operation = @operations.at(id)
@@ -114,29 +160,98 @@ fn History.submit(edit self, tag: Id<Tag>, submission: Submission) {
 }
 
 fn History.complete(edit self, tag: Id<Tag>) {
+  proved require @tags.has(tag)
+
   id = @oldest_incomplete(tag) else @add_operation(tag)
   @operations.at(id).completed = @next_number()
   @entries.push(:completion(id))
 }
 
 fn History.release(edit self, tag: Id<Tag>) {
+  proved require @tags.has(tag)
+
   id = @oldest_holder(tag) else return @entries.push(:unmatched_release(tag))
   @operations.at(id).released = @next_number()
   @entries.push(:release(id))
 }
 
-// Returns the newest operation with this tag. If there's none, it announces the tag's first one.
-fn History.predecessor_named(edit self, name: Str) -> Id<Operation> {
-  tag = @intern_tag(name)
-  @tags.at(tag).operations.last() else @add_operation(tag)
+// Returns the newest operation with each tag. If there's none, it announces the tag's first one.
+fn History.predecessors_named(edit self, names: [Str]) -> List<Id<Operation>> {
+  claim every id in result { @operations.has(id) }
+  claim keeps_names(old @tags, @tags)
+
+  var predecessors = List<Id<Operation>>()
+  for name in names {
+    invariant every id in predecessors { @operations.has(id) }
+    invariant keeps_names(old @tags, @tags)
+
+    tag = @intern_tag(name)
+    predecessors.push(@tags.at(tag).operations.last() else @add_operation(tag))
+  }
+
+  predecessors
+}
+
+// Adds any buffers that are new, and notes who used each one last.
+fn next_uses(edit buffers: Buffers, names: [Str]) -> List<BufferUse> {
+  claim keeps_names(old buffers, buffers)
+  claim every buffer: Id<Buffer> { users(buffers, buffer) == users(old buffers, buffer) }
+  claim every use in result {
+    buffers.has(use.buffer) and use.previous_user == users(buffers, use.buffer).last()
+  }
+
+  var uses = List<BufferUse>()
+  for name in names {
+    invariant keeps_names(old buffers, buffers)
+    invariant every buffer: Id<Buffer> { users(buffers, buffer) == users(old buffers, buffer) }
+    invariant every use in uses {
+      buffers.has(use.buffer) and use.previous_user == users(buffers, use.buffer).last()
+    }
+
+    buffer = buffers.find_or_add_by(name, _ => Buffer {})
+    uses.push(BufferUse { buffer, previous_user: buffers.at(buffer).users.last() })
+  }
+
+  uses
+}
+
+fn add_user(edit buffers: Buffers, uses: [BufferUse], user: Id<Operation>) {
+  proved require every use in uses { buffers.has(use.buffer) }
+  claim keeps_names(old buffers, buffers)
+  claim every buffer: Id<Buffer> {
+    every id in users(buffers, buffer) { id == user or users(old buffers, buffer).has(id) }
+  }
+
+  for use in uses {
+    invariant keeps_names(old buffers, buffers)
+    invariant every buffer: Id<Buffer> {
+      every id in users(buffers, buffer) { id == user or users(old buffers, buffer).has(id) }
+    }
+
+    buffers.at(use.buffer).users.push(user)
+  }
+}
+
+spec fn users(buffers: Buffers, buffer: Id<Buffer>) -> [Id<Operation>] {
+  if buffers.has(buffer) { buffers.at(buffer).users } else { [] }
+}
+
+spec fn keeps_names<T>(before: NamedIdMap<Text, T>, after: NamedIdMap<Text, T>) -> Bool {
+  every id: Id<T> {
+    if before.has(id) { after.has(id) and after.name_of(id) == before.name_of(id) }
+  }
 }
 
 fn History.announced_operation(self, tag: Id<Tag>) -> Id<Operation>? {
+  proved require @tags.has(tag)
+
   id = try @tags.at(tag).operations.last()
   if @operations.at(id).is_only_announced() { id } else { none }
 }
 
 fn History.oldest_incomplete(edit self, tag_id: Id<Tag>) -> Id<Operation>? {
+  proved require @tags.has(tag_id)
+
   edit tag = @tags.at(tag_id)
   while tag.operations.get(tag.next_to_complete) is some(id) {
     if @operations.at(id).completed is none { return id }
@@ -147,6 +262,8 @@ fn History.oldest_incomplete(edit self, tag_id: Id<Tag>) -> Id<Operation>? {
 }
 
 fn History.oldest_holder(edit self, tag_id: Id<Tag>) -> Id<Operation>? {
+  proved require @tags.has(tag_id)
+
   edit tag = @tags.at(tag_id)
   while tag.operations.get(tag.next_to_release) is some(id) {
     operation = @operations.at(id)
@@ -161,6 +278,8 @@ fn History.oldest_holder(edit self, tag_id: Id<Tag>) -> Id<Operation>? {
 fn History.intern_tag(edit self, name: Str) -> Id<Tag> { @tags.find_or_add_by(name, _ => Tag {}) }
 
 fn History.add_operation(edit self, tag: Id<Tag>) -> Id<Operation> {
+  proved require @tags.has(tag)
+
   id = @operations.add(Operation { tag })
   @tags.at(tag).operations.push(id)
   id

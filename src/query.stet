@@ -1,4 +1,6 @@
 // Selects findings and operations by tag and by buffer, and counts them.
+must only panic explicitly
+
 import cli
 import idmap { Id }
 import ./audit { Finding }
@@ -27,6 +29,10 @@ pub data Totals {
 
 // A finding involves the tags of both its operations.
 pub fn findings(history: History, filter: Filter) -> List<Finding> {
+  claim if succeeds {
+    every finding in result { finding.resolves_in(history) }
+  }
+
   var selected = audit.findings_from(history, 1)
   if filter.tag is some(name) {
     tag = find_tag(history, name)
@@ -44,6 +50,10 @@ pub fn findings(history: History, filter: Filter) -> List<Finding> {
 }
 
 pub fn operations(history: History, filter: Filter) -> List<Id<Operation>> {
+  claim if succeeds {
+    every id in result { history.operations.has(id) }
+  }
+
   match (filter.tag, filter.buffer) {
     (none, none) => history.operations.ids()
     (some(tag), none) => history.tags.at(find_tag(history, tag)).operations

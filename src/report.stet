@@ -1,4 +1,6 @@
 // The text that the commands print.
+must only panic explicitly
+
 import error
 import idmap { Id }
 import io
@@ -9,10 +11,14 @@ import ./query { Totals, UnknownName }
 import ./trace { EventNumber }
 
 pub fn print_findings(history: History, findings: [Finding]) {
+  proved require every finding in findings { finding.resolves_in(history) }
+
   io.with_stdout(add => for finding in findings { add(finding_line(history, finding)) })
 }
 
 fn finding_line(history: History, finding: Finding) -> Text {
+  proved require finding.resolves_in(history)
+
   operation = label(history, finding.operation)
   other = label_as_of(history, finding.other, finding.event)
   match finding.kind {
@@ -25,10 +31,14 @@ fn finding_line(history: History, finding: Finding) -> Text {
 }
 
 pub fn print_operations(history: History, operations: [Id<Operation>]) {
+  proved require every id in operations { history.operations.has(id) }
+
   io.with_stdout(add => for id in operations { add(operation_line(history, id)) })
 }
 
 fn operation_line(history: History, id: Id<Operation>) -> Text {
+  proved require history.operations.has(id)
+
   operation = history.operations.at(id)
   var line = label(history, id)
   if not operation.predecessors.is_empty() {
@@ -81,6 +91,8 @@ pub fn unknown_name_message(unknown: UnknownName) -> Text {
 
 // A tag may be used many times, so an operation is also named by the event that submitted it.
 fn label(history: History, id: Id<Operation>) -> Text {
+  proved require history.operations.has(id)
+
   tag = history.tag_of(id)
   if history.operations.at(id).submitted is some(number) { "{tag}@{number}" } else { "{tag}@?" }
 }
@@ -88,6 +100,8 @@ fn label(history: History, id: Id<Operation>) -> Text {
 // Leaves out a submission that came after the event, so that a finding reads the same however much
 // of the trace has been ingested.
 fn label_as_of(history: History, id: Id<Operation>, event: EventNumber) -> Text {
+  proved require history.operations.has(id)
+
   if history.operations.at(id).submitted is some(number) and number > event {
     return "{history.tag_of(id)}@?"
   }
