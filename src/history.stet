@@ -78,6 +78,52 @@ pub type History {
     }
   }
 
+  // Neither of a tag's positions has passed an operation that's still waiting.
+  claim every id: Id<Operation> {
+    if @operations.get(id) is some(operation) { @tags.at(operation.tag).operations.has(id) }
+  }
+  claim every tag_id: Id<Tag> {
+    if @tags.get(tag_id) is some(tag) {
+      tag.next_to_complete <= tag.operations.size
+        and tag.next_to_release <= tag.operations.size
+        and every at, id in tag.operations {
+          (if at < tag.next_to_complete { @operations.at(id).completed is not none })
+            and (if at < tag.next_to_release {
+              not @operations.at(id).awaits_release() and not @operations.at(id).is_only_announced()
+            })
+            and (if @operations.at(id).is_only_announced() { at == tag.operations.size - 1 })
+        }
+    }
+  }
+
+  // A tag lists its submissions in order.
+  claim every tag_id: Id<Tag> {
+    if @tags.get(tag_id) is some(tag) {
+      every later in 0..tag.operations.size {
+        every earlier in 0..later {
+          if @operations.at(tag.operations[earlier]).submitted is some(first)
+              and @operations.at(tag.operations[later]).submitted is some(second) {
+            first < second
+          }
+        }
+      }
+    }
+  }
+
+  // Nothing is completed or released before it's submitted.
+  claim every id: Id<Operation> {
+    if @operations.get(id) is some(operation) {
+      if operation.submitted is some(submitted) {
+        (if operation.completed is some(n) { submitted < n })
+          and (if operation.released is some(n) { submitted < n })
+      } else {
+        operation.released is none
+          and operation.predecessors.is_empty()
+          and operation.buffer_uses.is_empty()
+      }
+    }
+  }
+
 pub type Outcome = added | repeated
 
 pub type OutOfSequence = gap(expected: EventNumber, found: EventNumber) | conflict(EventNumber)
@@ -162,6 +208,18 @@ fn History.submit(edit self, tag: Id<Tag>, submission: Submission) {
 fn History.complete(edit self, tag: Id<Tag>) {
   proved require @tags.has(tag)
 
+  // If any submissions with this tag are waiting, the completion goes to the oldest.
+  claim every id: Id<Operation> {
+    if (old @operations).get(id) is some(waiting)
+        and waiting.tag == tag
+        and waiting.completed is none
+        and waiting.submitted is some(number) {
+      @entries.last() is some(:completion(matched))
+        and @operations.at(matched).submitted is some(oldest)
+        and oldest <= number
+    }
+  }
+
   id = @oldest_incomplete(tag) else @add_operation(tag)
   @operations.at(id).completed = @next_number()
   @entries.push(:completion(id))
@@ -169,6 +227,18 @@ fn History.complete(edit self, tag: Id<Tag>) {
 
 fn History.release(edit self, tag: Id<Tag>) {
   proved require @tags.has(tag)
+
+  // If any submissions with this tag hold buffers, the notice goes to the oldest.
+  claim every id: Id<Operation> {
+    if (old @operations).get(id) is some(waiting)
+        and waiting.tag == tag
+        and waiting.awaits_release()
+        and waiting.submitted is some(number) {
+      @entries.last() is some(:release(matched))
+        and @operations.at(matched).submitted is some(oldest)
+        and oldest <= number
+    }
+  }
 
   id = @oldest_holder(tag) else return @entries.push(:unmatched_release(tag))
   @operations.at(id).released = @next_number()
@@ -279,6 +349,7 @@ fn History.intern_tag(edit self, name: Str) -> Id<Tag> { @tags.find_or_add_by(na
 
 fn History.add_operation(edit self, tag: Id<Tag>) -> Id<Operation> {
   proved require @tags.has(tag)
+  proved require @announced_operation(tag) is none
 
   id = @operations.add(Operation { tag })
   @tags.at(tag).operations.push(id)
