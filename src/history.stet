@@ -124,6 +124,47 @@ pub type History {
     }
   }
 
+  // A buffer knows its latest use, and each use knows the one before it.
+  claim every buffer: Id<Buffer> {
+    is_last_user(@operations, users(@buffers, buffer).last(), buffer, @entries.size + 1)
+  }
+  claim every id: Id<Operation> {
+    if @operations.get(id) is some(operation) and operation.submitted is some(number) {
+      every use in operation.buffer_uses {
+        is_last_user(@operations, use.previous_user, use.buffer, number)
+      }
+    }
+  }
+
+// True if this operation was submitted with the buffer before this event.
+pub spec fn has_used(
+  operations: IdMap<Operation>,
+  id: Id<Operation>,
+  buffer: Id<Buffer>,
+  event: Int,
+) -> Bool {
+  operations.get(id) is some(operation)
+    and operation.submitted is some(number)
+    and number < event
+    and any use in operation.buffer_uses { use.buffer == buffer }
+}
+
+// True if `user` was the last to be submitted with the buffer before this event, or is none and
+// nothing was.
+pub spec fn is_last_user(
+  operations: IdMap<Operation>,
+  user: Id<Operation>?,
+  buffer: Id<Buffer>,
+  event: Int,
+) -> Bool {
+  (if user is some(id) { has_used(operations, id, buffer, event) }) and every other: Id<Operation> {
+    if has_used(operations, other, buffer, event) {
+      user is some(id)
+        and (operations.at(other).submitted else 0) <= (operations.at(id).submitted else 0)
+    }
+  }
+}
+
 pub type Outcome = added | repeated
 
 pub type OutOfSequence = gap(expected: EventNumber, found: EventNumber) | conflict(EventNumber)
@@ -165,6 +206,11 @@ pub fn History.has_event(self, event: Event) -> Bool {
 
 pub fn History.is_free(self, buffer: Id<Buffer>) -> Bool {
   proved require @buffers.has(buffer)
+  claim result == every id: Id<Operation> {
+    if is_last_user(@operations, id, buffer, @next_number()) {
+      @operations.at(id).released is not none
+    }
+  }
 
   latest = @buffers.at(buffer).users.last() else return true
   @operations.at(latest).released is not none
@@ -194,10 +240,10 @@ fn History.submit(edit self, tag: Id<Tag>, submission: Submission) {
   // These are found first, so that an operation can depend on the last one that had its own tag.
   predecessors = @predecessors_named(submission.predecessors)
   id = @announced_operation(tag) else @add_operation(tag)
+  number = @next_number()
+
   buffer_uses = next_uses(edit @buffers, submission.buffers)
   add_user(edit @buffers, buffer_uses, id)
-
-  number = @next_number()
   edit operation = @operations.at(id)
   operation.submitted = number
   operation.predecessors = predecessors
@@ -292,7 +338,25 @@ fn add_user(edit buffers: Buffers, uses: [BufferUse], user: Id<Operation>) {
     every id in users(buffers, buffer) { id == user or users(old buffers, buffer).has(id) }
   }
 
-  for use in uses {
+  claim every buffer: Id<Buffer> {
+    users(buffers, buffer).last()
+      == if any use in uses { use.buffer == buffer } {
+        some(user)
+      } else {
+        users(old buffers, buffer).last()
+      }
+  }
+
+  for at, use in uses {
+    invariant every buffer: Id<Buffer> {
+      users(buffers, buffer).last()
+        == if any done in uses[..at] { done.buffer == buffer } {
+          some(user)
+        } else {
+          users(old buffers, buffer).last()
+        }
+    }
+
     invariant keeps_names(old buffers, buffers)
     invariant every buffer: Id<Buffer> {
       every id in users(buffers, buffer) { id == user or users(old buffers, buffer).has(id) }
