@@ -3,7 +3,7 @@
 must only panic explicitly
 
 import idmap { Id }
-import ./history { Buffer, History, Operation }
+import ./history { Buffer, History, Operation, has_used, is_last_user }
 import ./trace { EventNumber }
 
 // At this event, `operation` did something before `other` was ready for it.
@@ -19,17 +19,81 @@ pub spec fn Finding.resolves_in(self, history: History) -> Bool {
     and if @kind is :buffer_reuse(buffer) { history.buffers.has(buffer) }
 }
 
+// The spec's two rules, for the claims below.
+pub spec fn Finding.is_true_of(self, history: History) -> Bool {
+  operation = history.operations.get(@operation) else return false
+  other = history.operations.get(@other) else return false
+  match @kind {
+    :early_completion => operation.completed == @event
+      and operation.predecessors.has(@other)
+      and not (other.completed is some(number) and number < @event)
+    :buffer_reuse(buffer) => operation.submitted == @event
+      and (any use in operation.buffer_uses { use.buffer == buffer })
+      and is_last_user(history.operations, @other, buffer, @event)
+      and not (other.released is some(number) and number < @event)
+  }
+}
+
 // Returns the findings of this event and all later ones, in order.
 pub fn findings_from(history: History, first: EventNumber) -> List<Finding> {
   claim every finding in result { finding.resolves_in(history) }
+  claim every finding: Finding {
+    result.has(finding) == (finding.event >= first and finding.is_true_of(history))
+  }
 
   var findings = List<Finding>()
-  for event in first..history.next_number() { findings.append(findings_at(history, event)) }
+  for event in first..history.next_number() {
+    invariant every finding: Finding {
+      findings.has(finding) == (first <= finding.event < event and finding.is_true_of(history))
+    }
+
+    findings.append(findings_at(history, event))
+  }
+
   findings
+}
+
+// The harm is that a buffer is written while the kernel still reads it. The rule looks only at the
+// last use, but if any earlier one was still unreleased, some finding names it and the buffer.
+pub proof fn no_overlap_goes_unreported(
+  history: History,
+  buffer: Id<Buffer>,
+  holder: Id<Operation>,
+  taker: Id<Operation>,
+  event: EventNumber,
+) {
+  require history.operations.has(taker) and history.operations.at(taker).submitted == event
+  require any use in history.operations.at(taker).buffer_uses { use.buffer == buffer }
+  require has_used(history.operations, holder, buffer, event)
+  require not is_before(history.operations.at(holder).released, event)
+  claim any finding: Finding {
+    finding.is_true_of(history)
+      and finding.other == holder
+      and finding.kind == :buffer_reuse(buffer)
+  }
+
+  decreases event
+
+  use = history.operations.at(taker).buffer_uses.first_where(each => each.buffer == buffer)
+    else return
+  previous = use.previous_user else return
+  if previous == holder {
+    prove Finding {
+      event,
+      operation: taker,
+      other: holder,
+      kind: :buffer_reuse(buffer),
+    }.is_true_of(history)
+  } else if history.operations.at(previous).submitted is some(earlier) {
+    no_overlap_goes_unreported(history, buffer, holder, previous, earlier)
+  }
 }
 
 fn findings_at(history: History, event: EventNumber) -> List<Finding> {
   proved require event < history.next_number()
+  claim every finding: Finding {
+    result.has(finding) == (finding.event == event and finding.is_true_of(history))
+  }
 
   match history.entries[event - 1] {
     :submission(id) => buffer_reuses(history, id, event)
@@ -44,9 +108,20 @@ fn early_completions(
   event: EventNumber,
 ) -> List<Finding> {
   proved require history.operations.has(operation)
+  proved require history.operations.at(operation).completed == event
+  claim every finding: Finding {
+    result.has(finding) == (finding.event == event and finding.is_true_of(history))
+  }
 
   var findings = List<Finding>()
-  for other in history.operations.at(operation).predecessors {
+  predecessors = history.operations.at(operation).predecessors
+  for at, other in predecessors {
+    invariant every finding in findings { finding.event == event and finding.is_true_of(history) }
+    invariant every done in predecessors[..at] {
+      is_before(history.operations.at(done).completed, event)
+        or findings.has(Finding { event, operation, other: done, kind: :early_completion })
+    }
+
     if not is_before(history.operations.at(other).completed, event) {
       findings.push(Finding { event, operation, other, kind: :early_completion })
     }
@@ -57,9 +132,22 @@ fn early_completions(
 
 fn buffer_reuses(history: History, operation: Id<Operation>, event: EventNumber) -> List<Finding> {
   proved require history.operations.has(operation)
+  proved require history.operations.at(operation).submitted == event
+  claim every finding: Finding {
+    result.has(finding) == (finding.event == event and finding.is_true_of(history))
+  }
 
   var findings = List<Finding>()
-  for use in history.operations.at(operation).buffer_uses {
+  uses = history.operations.at(operation).buffer_uses
+  for at, use in uses {
+    invariant every finding in findings { finding.event == event and finding.is_true_of(history) }
+    invariant every done in uses[..at] {
+      if done.previous_user is some(other) {
+        is_before(history.operations.at(other).released, event)
+          or findings.has(Finding { event, operation, other, kind: :buffer_reuse(done.buffer) })
+      }
+    }
+
     other = use.previous_user else continue
     if not is_before(history.operations.at(other).released, event) {
       findings.push(Finding { event, operation, other, kind: :buffer_reuse(use.buffer) })

@@ -27,11 +27,32 @@ pub data Totals {
   findings: Size,
 }
 
-// A finding involves the tags of both its operations.
+spec fn Filter.admits(self, history: History, finding: Finding) -> Bool {
+  (if @tag is some(name) {
+    history.tag_of(finding.operation) == name or history.tag_of(finding.other) == name
+  })
+    and if @buffer is some(name) {
+      finding.kind is :buffer_reuse(buffer) and history.buffers.name_of(buffer) == name
+    }
+}
+
+spec fn Filter.has_known_names(self, history: History) -> Bool {
+  (if @tag is some(name) { history.tags.find(name) is not none })
+    and if @buffer is some(name) { history.buffers.find(name) is not none }
+}
+
 pub fn findings(history: History, filter: Filter) -> List<Finding> {
   claim if succeeds {
     every finding in result { finding.resolves_in(history) }
   }
+
+  claim if succeeds {
+    every finding: Finding {
+      result.has(finding) == (finding.is_true_of(history) and filter.admits(history, finding))
+    }
+  }
+
+  claim succeeds == filter.has_known_names(history)
 
   var selected = audit.findings_from(history, 1)
   if filter.tag is some(name) {
