@@ -12,12 +12,41 @@ pub data Applied {
   refusal: Refusal? = none,  // why it stopped at the line after the accepted ones
 }
 
+// True if the line is blank, a comment or an event that's in the history.
+spec fn is_ingested(history: History, line: [u8]) -> Bool {
+  parsed = trace.parse_line(line) catch _ { return false }
+  if parsed is some(event) { history.has_event(event) } else { true }
+}
+
 // Stops at the first line that's refused, and keeps the events before it.
 pub fn apply(edit history: History, chunk: [u8]) -> Applied {
-  var applied = Applied {}
-  if chunk.is_empty() { return applied }
+  // After a chunk has been accepted, applying it again changes nothing and saves nothing, whatever
+  // else has been applied in between.
+  claim if result.refusal is none {
+    every line in lines(chunk) { is_ingested(history, line) }
+  }
 
-  for line in (chunk.strip_suffix("\n") else chunk).split('\n') {
+  claim every line: [u8] {
+    if is_ingested(old history, line) { is_ingested(history, line) }
+  }
+
+  claim if every line in lines(chunk) { is_ingested(old history, line) } {
+    identical(history, old history) and result.new_lines.is_empty() and result.refusal is none
+  }
+
+  var applied = Applied {}
+  all = lines(chunk)
+  for at, line in all {
+    invariant applied.refusal is none
+    invariant every done in all[..at] { is_ingested(history, done) }
+    invariant every other: [u8] {
+      if is_ingested(old history, other) { is_ingested(history, other) }
+    }
+
+    invariant if every each in all { is_ingested(old history, each) } {
+      identical(history, old history) and applied.new_lines.is_empty()
+    }
+
     apply_line(edit history, line, edit applied) catch e {
       applied.refusal = match e {
         SyntaxError(problem) => :malformed(problem)
@@ -33,7 +62,21 @@ pub fn apply(edit history: History, chunk: [u8]) -> Applied {
   applied
 }
 
+fn lines(chunk: [u8]) -> List<[u8]> {
+  if chunk.is_empty() { [] } else { (chunk.strip_suffix("\n") else chunk).split('\n').list() }
+}
+
 fn apply_line(edit history: History, line: [u8], edit applied: Applied) {
+  claim applied.refusal == old applied.refusal
+  claim if succeeds { is_ingested(history, line) }
+  claim every other: [u8] {
+    if is_ingested(old history, other) { is_ingested(history, other) }
+  }
+
+  claim if is_ingested(old history, line) {
+    succeeds and identical(history, old history) and applied.new_lines == old applied.new_lines
+  }
+
   event = trace.parse_line(line) else return
   match history.record(event) {
     :repeated => applied.repeated_events += 1

@@ -175,6 +175,14 @@ pub fn History.next_number(self) -> EventNumber { @entries.size + 1 }
 
 // Adds the trace's next event, or recognizes an earlier one. It fails on any other.
 pub fn History.record(edit self, event: Event) -> Outcome {
+  spec was_known = (old self).has_event(event)
+  claim succeeds == (was_known or event.number == (old self).next_number())
+  claim if succeeds { @has_event(event) and (result is :repeated) == was_known }
+  claim if fails or was_known { identical(self, old self) }
+  claim every earlier: Event {
+    if (old self).has_event(earlier) { @has_event(earlier) }
+  }
+
   if event.number > @next_number() { fail OutOfSequence.gap(@next_number(), event.number) }
   if event.number < @next_number() {
     if not @has_event(event) { fail OutOfSequence.conflict(event.number) }
@@ -188,6 +196,13 @@ pub fn History.record(edit self, event: Event) -> Outcome {
     :release => @release(tag)
   }
 
+  prove @extends(old self)
+  prove every earlier: Event {
+    if (old self).has_event(earlier) { @has_event(earlier) }
+  } by {
+    extending_keeps_event(old self, self, earlier)
+  }
+
   :added
 }
 
@@ -196,8 +211,8 @@ pub fn History.has_event(self, event: Event) -> Bool {
   entry = @entries.get(event.number - 1) else return false
   match (event.action, entry) {
     (:submit(submission), :submission(id)) => @tag_of(id) == event.tag
-      and @predecessor_names(id) == submission.predecessors
-      and @buffer_names(id) == submission.buffers
+      and @has_predecessors(@operations.at(id).predecessors, submission.predecessors)
+      and has_buffers(@buffers, @operations.at(id).buffer_uses, submission.buffers)
     (:complete, :completion(id)) | (:release, :release(id)) => @tag_of(id) == event.tag
     (:release, :unmatched_release(tag)) => @tags.name_of(tag) == event.tag
     else => false
@@ -222,20 +237,26 @@ pub fn History.tag_of(self, id: Id<Operation>) -> Str {
   @tags.name_of(@operations.at(id).tag)
 }
 
-fn History.predecessor_names(self, id: Id<Operation>) -> List<Str> {
-  proved require @operations.has(id)
+fn History.has_predecessors(self, predecessors: [Id<Operation>], names: [Str]) -> Bool {
+  proved require every id in predecessors { @operations.has(id) }
 
-  @operations.at(id).predecessors.map(predecessor => @tag_of(predecessor))
+  predecessors.size == names.size and every at, id in predecessors { @tag_of(id) == names[at] }
 }
 
-pub fn History.buffer_names(self, id: Id<Operation>) -> List<Str> {
-  proved require @operations.has(id)
+fn has_buffers(buffers: Buffers, uses: [BufferUse], names: [Str]) -> Bool {
+  proved require every use in uses { buffers.has(use.buffer) }
 
-  @operations.at(id).buffer_uses.map(use => @buffers.name_of(use.buffer)[..])
+  uses.size == names.size and every at, use in uses { buffers.name_of(use.buffer) == names[at] }
 }
 
 fn History.submit(edit self, tag: Id<Tag>, submission: Submission) {
   proved require @tags.has(tag)
+
+  claim @extends(old self) and @entries.size == old @entries.size + 1
+  claim @entries.last() is some(:submission(id))
+    and @operations.at(id).tag == tag
+    and @has_predecessors(@operations.at(id).predecessors, submission.predecessors)
+    and has_buffers(@buffers, @operations.at(id).buffer_uses, submission.buffers)
 
   // These are found first, so that an operation can depend on the last one that had its own tag.
   predecessors = @predecessors_named(submission.predecessors)
@@ -253,6 +274,9 @@ fn History.submit(edit self, tag: Id<Tag>, submission: Submission) {
 
 fn History.complete(edit self, tag: Id<Tag>) {
   proved require @tags.has(tag)
+
+  claim @extends(old self) and @entries.size == old @entries.size + 1
+  claim @entries.last() is some(:completion(id)) and @operations.at(id).tag == tag
 
   // If any submissions with this tag are waiting, the completion goes to the oldest.
   claim every id: Id<Operation> {
@@ -274,6 +298,10 @@ fn History.complete(edit self, tag: Id<Tag>) {
 fn History.release(edit self, tag: Id<Tag>) {
   proved require @tags.has(tag)
 
+  claim @extends(old self) and @entries.size == old @entries.size + 1
+  claim @entries.last() == Entry.unmatched_release(tag)
+    or (@entries.last() is some(:release(id)) and @operations.at(id).tag == tag)
+
   // If any submissions with this tag hold buffers, the notice goes to the oldest.
   claim every id: Id<Operation> {
     if (old @operations).get(id) is some(waiting)
@@ -294,12 +322,14 @@ fn History.release(edit self, tag: Id<Tag>) {
 // Returns the newest operation with each tag. If there's none, it announces the tag's first one.
 fn History.predecessors_named(edit self, names: [Str]) -> List<Id<Operation>> {
   claim every id in result { @operations.has(id) }
-  claim keeps_names(old @tags, @tags)
+  claim @has_predecessors(result, names)
+  claim @extends(old self) and @entries == old @entries
 
   var predecessors = List<Id<Operation>>()
-  for name in names {
+  for at, name in names {
     invariant every id in predecessors { @operations.has(id) }
-    invariant keeps_names(old @tags, @tags)
+    invariant @has_predecessors(predecessors, names[..at])
+    invariant @extends(old self) and @entries == old @entries
 
     tag = @intern_tag(name)
     predecessors.push(@tags.at(tag).operations.last() else @add_operation(tag))
@@ -316,13 +346,17 @@ fn next_uses(edit buffers: Buffers, names: [Str]) -> List<BufferUse> {
     buffers.has(use.buffer) and use.previous_user == users(buffers, use.buffer).last()
   }
 
+  claim has_buffers(buffers, result, names)
+
   var uses = List<BufferUse>()
-  for name in names {
+  for at, name in names {
     invariant keeps_names(old buffers, buffers)
     invariant every buffer: Id<Buffer> { users(buffers, buffer) == users(old buffers, buffer) }
     invariant every use in uses {
       buffers.has(use.buffer) and use.previous_user == users(buffers, use.buffer).last()
     }
+
+    invariant has_buffers(buffers, uses, names[..at])
 
     buffer = buffers.find_or_add_by(name, _ => Buffer {})
     uses.push(BufferUse { buffer, previous_user: buffers.at(buffer).users.last() })
@@ -368,6 +402,28 @@ fn add_user(edit buffers: Buffers, uses: [BufferUse], user: Id<Operation>) {
 
 spec fn users(buffers: Buffers, buffer: Id<Buffer>) -> [Id<Operation>] {
   if buffers.has(buffer) { buffers.at(buffer).users } else { [] }
+}
+
+// True if all that `earlier` knew of its events, operations and names is still here.
+spec fn History.extends(self, earlier: History) -> Bool {
+  @entries.size >= earlier.entries.size
+    and (every at, entry in earlier.entries { @entries[at] == entry })
+    and keeps_names(earlier.tags, @tags)
+    and keeps_names(earlier.buffers, @buffers)
+    and every id: Id<Operation> {
+      if earlier.operations.get(id) is some(was) {
+        @operations.get(id) is some(now)
+          and now.tag == was.tag
+          and if was.submitted is not none {
+            now.predecessors == was.predecessors and now.buffer_uses == was.buffer_uses
+          }
+      }
+    }
+}
+
+proof fn extending_keeps_event(before: History, after: History, event: Event) {
+  require after.extends(before)
+  claim if before.has_event(event) { after.has_event(event) }
 }
 
 spec fn keeps_names<T>(before: NamedIdMap<Text, T>, after: NamedIdMap<Text, T>) -> Bool {

@@ -46,7 +46,8 @@ fn operation_line(history: History, id: Id<Operation>) -> Text {
   }
 
   if not operation.buffer_uses.is_empty() {
-    line.add(" buffers={history.buffer_names(id).join(",")}")
+    names = operation.buffer_uses.map(use => history.buffers.name_of(use.buffer)[..])
+    line.add(" buffers={names.join(",")}")
   }
 
   if operation.completed is some(number) { line.add(" completed={number}") }
