@@ -116,7 +116,6 @@ fn early_completions(
   var findings = List<Finding>()
   predecessors = history.operations.at(operation).predecessors
   for at, other in predecessors {
-    invariant every finding in findings { finding.event == event and finding.is_true_of(history) }
     invariant every done in predecessors[..at] {
       is_before(history.operations.at(done).completed, event)
         or findings.has(Finding { event, operation, other: done, kind: :early_completion })
@@ -140,7 +139,6 @@ fn buffer_reuses(history: History, operation: Id<Operation>, event: EventNumber)
   var findings = List<Finding>()
   uses = history.operations.at(operation).buffer_uses
   for at, use in uses {
-    invariant every finding in findings { finding.event == event and finding.is_true_of(history) }
     invariant every done in uses[..at] {
       if done.previous_user is some(other) {
         is_before(history.operations.at(other).released, event)

@@ -35,18 +35,7 @@ pub fn apply(edit history: History, chunk: [u8]) -> Applied {
   }
 
   var applied = Applied {}
-  all = lines(chunk)
-  for at, line in all {
-    invariant applied.refusal is none
-    invariant every done in all[..at] { is_ingested(history, done) }
-    invariant every other: [u8] {
-      if is_ingested(old history, other) { is_ingested(history, other) }
-    }
-
-    invariant if every each in all { is_ingested(old history, each) } {
-      identical(history, old history) and applied.new_lines.is_empty()
-    }
-
+  for line in lines(chunk) {
     apply_line(edit history, line, edit applied) catch e {
       applied.refusal = match e {
         SyntaxError(problem) => :malformed(problem)

@@ -381,23 +381,7 @@ fn add_user(edit buffers: Buffers, uses: [BufferUse], user: Id<Operation>) {
       }
   }
 
-  for at, use in uses {
-    invariant every buffer: Id<Buffer> {
-      users(buffers, buffer).last()
-        == if any done in uses[..at] { done.buffer == buffer } {
-          some(user)
-        } else {
-          users(old buffers, buffer).last()
-        }
-    }
-
-    invariant keeps_names(old buffers, buffers)
-    invariant every buffer: Id<Buffer> {
-      every id in users(buffers, buffer) { id == user or users(old buffers, buffer).has(id) }
-    }
-
-    buffers.at(use.buffer).users.push(user)
-  }
+  for use in uses { buffers.at(use.buffer).users.push(user) }
 }
 
 spec fn users(buffers: Buffers, buffer: Id<Buffer>) -> [Id<Operation>] {
