@@ -1,6 +1,8 @@
 // What a trace's events say about its operations, indexed by tag and by buffer.
 must only panic explicitly
 
+part history_rules
+
 import idmap { Id, IdMap, NamedIdMap }
 import ./trace { Event, EventNumber, Submission }
 
@@ -25,6 +27,8 @@ pub data Tag {
 
 pub data Buffer { users: List<Id<Operation>> = [] }  // oldest first
 
+type Operations = IdMap<Operation>
+type Tags = NamedIdMap<Text, Tag>
 type Buffers = NamedIdMap<Text, Buffer>
 
 // What an event turned out to be about.
@@ -36,134 +40,18 @@ pub type Entry =
 
 pub type History {
   pub readonly entries: List<Entry> = [],  // Event n is at position n - 1.
-  pub readonly operations: IdMap<Operation> = IdMap.new(),
-  pub readonly tags: NamedIdMap<Text, Tag> = NamedIdMap.new(),
-  pub readonly buffers: NamedIdMap<Text, Buffer> = NamedIdMap.new(),
+  pub readonly operations: Operations = IdMap.new(),
+  pub readonly tags: Tags = NamedIdMap.new(),
+  pub readonly buffers: Buffers = NamedIdMap.new(),
 }
-  // Every stored id finds its value, and a tag lists only its own operations.
-  claim every id: Id<Operation> {
-    if @operations.get(id) is some(operation) {
-      @tags.has(operation.tag)
-        and every other in operation.predecessors { @operations.has(other) }
-        and every use in operation.buffer_uses {
-          @buffers.has(use.buffer) and if use.previous_user is some(user) { @operations.has(user) }
-        }
-    }
-  }
-  claim every tag: Id<Tag> {
-    if @tags.has(tag) {
-      every id in @tags.at(tag).operations { @operations.has(id) and @operations.at(id).tag == tag }
-    }
-  }
-  claim every buffer: Id<Buffer> {
-    if @buffers.has(buffer) {
-      every id in @buffers.at(buffer).users { @operations.has(id) }
-    }
-  }
-
-  // Each event belongs to one operation, and an operation has at most one event of each kind.
-  claim every at, entry in @entries {
-    match entry {
-      :submission(id) => @operations.has(id) and @operations.at(id).submitted == at + 1
-      :completion(id) => @operations.has(id) and @operations.at(id).completed == at + 1
-      :release(id) => @operations.has(id) and @operations.at(id).released == at + 1
-      :unmatched_release(tag) => @tags.has(tag)
-    }
-  }
-  claim every id: Id<Operation> {
-    if @operations.get(id) is some(operation) {
-      (if operation.submitted is some(n) { @entries.get(n - 1) == Entry.submission(id) })
-        and (if operation.completed is some(n) { @entries.get(n - 1) == Entry.completion(id) })
-        and (if operation.released is some(n) { @entries.get(n - 1) == Entry.release(id) })
-    }
-  }
-
-  // Neither of a tag's positions has passed an operation that's still waiting.
-  claim every id: Id<Operation> {
-    if @operations.get(id) is some(operation) { @tags.at(operation.tag).operations.has(id) }
-  }
-  claim every tag_id: Id<Tag> {
-    if @tags.get(tag_id) is some(tag) {
-      tag.next_to_complete <= tag.operations.size
-        and tag.next_to_release <= tag.operations.size
-        and every at, id in tag.operations {
-          (if at < tag.next_to_complete { @operations.at(id).completed is not none })
-            and (if at < tag.next_to_release {
-              not @operations.at(id).awaits_release() and not @operations.at(id).is_only_announced()
-            })
-            and (if @operations.at(id).is_only_announced() { at == tag.operations.size - 1 })
-        }
-    }
-  }
-
-  // A tag lists its submissions in order.
-  claim every tag_id: Id<Tag> {
-    if @tags.get(tag_id) is some(tag) {
-      every later in 0..tag.operations.size {
-        every earlier in 0..later {
-          if @operations.at(tag.operations[earlier]).submitted is some(first)
-              and @operations.at(tag.operations[later]).submitted is some(second) {
-            first < second
-          }
-        }
-      }
-    }
-  }
-
-  // Nothing is completed or released before it's submitted.
-  claim every id: Id<Operation> {
-    if @operations.get(id) is some(operation) {
-      if operation.submitted is some(submitted) {
-        (if operation.completed is some(n) { submitted < n })
-          and (if operation.released is some(n) { submitted < n })
-      } else {
-        operation.released is none
-          and operation.predecessors.is_empty()
-          and operation.buffer_uses.is_empty()
-      }
-    }
-  }
-
-  // A buffer knows its latest use, and each use knows the one before it.
-  claim every buffer: Id<Buffer> {
-    is_last_user(@operations, users(@buffers, buffer).last(), buffer, @entries.size + 1)
-  }
-  claim every id: Id<Operation> {
-    if @operations.get(id) is some(operation) and operation.submitted is some(number) {
-      every use in operation.buffer_uses {
-        is_last_user(@operations, use.previous_user, use.buffer, number)
-      }
-    }
-  }
-
-// True if this operation was submitted with the buffer before this event.
-pub spec fn has_used(
-  operations: IdMap<Operation>,
-  id: Id<Operation>,
-  buffer: Id<Buffer>,
-  event: Int,
-) -> Bool {
-  operations.get(id) is some(operation)
-    and operation.submitted is some(number)
-    and number < event
-    and any use in operation.buffer_uses { use.buffer == buffer }
-}
-
-// True if `user` was the last to be submitted with the buffer before this event, or is none and
-// nothing was.
-pub spec fn is_last_user(
-  operations: IdMap<Operation>,
-  user: Id<Operation>?,
-  buffer: Id<Buffer>,
-  event: Int,
-) -> Bool {
-  (if user is some(id) { has_used(operations, id, buffer, event) }) and every other: Id<Operation> {
-    if has_used(operations, other, buffer, event) {
-      user is some(id)
-        and (operations.at(other).submitted else 0) <= (operations.at(id).submitted else 0)
-    }
-  }
-}
+  // history_rules.stet defines these.
+  claim ids_resolve(@operations, @tags, @buffers)
+  claim tags_list_their_operations(@operations, @tags)
+  claim entries_agree(@operations, @tags, @entries)
+  claim submission_comes_first(@operations)
+  claim tags_are_in_order(@operations, @tags)
+  claim nothing_waiting_is_passed(@operations, @tags)
+  claim uses_are_linked(@operations, @buffers, @entries.size + 1)
 
 pub type Outcome = added | repeated
 
@@ -321,18 +209,22 @@ fn History.release(edit self, tag: Id<Tag>) {
 
 // Returns the newest operation with each tag. If there's none, it announces the tag's first one.
 fn History.predecessors_named(edit self, names: [Str]) -> List<Id<Operation>> {
-  claim every id in result { @operations.has(id) }
+  claim every found in result { @operations.has(found) }
   claim @has_predecessors(result, names)
   claim @extends(old self) and @entries == old @entries
 
   var predecessors = List<Id<Operation>>()
   for at, name in names {
-    invariant every id in predecessors { @operations.has(id) }
+    invariant every found in predecessors { @operations.has(found) }
     invariant @has_predecessors(predecessors, names[..at])
     invariant @extends(old self) and @entries == old @entries
 
     tag = @intern_tag(name)
-    predecessors.push(@tags.at(tag).operations.last() else @add_operation(tag))
+    id = @tags.at(tag).operations.last() else @add_operation(tag)
+
+    // Adding a tag or an operation leaves the earlier ones' names alone.
+    prove @has_predecessors(predecessors, names[..at]) and @tag_of(id) == name
+    predecessors.push(id)
   }
 
   predecessors
@@ -382,38 +274,6 @@ fn add_user(edit buffers: Buffers, uses: [BufferUse], user: Id<Operation>) {
   }
 
   for use in uses { buffers.at(use.buffer).users.push(user) }
-}
-
-spec fn users(buffers: Buffers, buffer: Id<Buffer>) -> [Id<Operation>] {
-  if buffers.has(buffer) { buffers.at(buffer).users } else { [] }
-}
-
-// True if all that `earlier` knew of its events, operations and names is still here.
-spec fn History.extends(self, earlier: History) -> Bool {
-  @entries.size >= earlier.entries.size
-    and (every at, entry in earlier.entries { @entries[at] == entry })
-    and keeps_names(earlier.tags, @tags)
-    and keeps_names(earlier.buffers, @buffers)
-    and every id: Id<Operation> {
-      if earlier.operations.get(id) is some(was) {
-        @operations.get(id) is some(now)
-          and now.tag == was.tag
-          and if was.submitted is not none {
-            now.predecessors == was.predecessors and now.buffer_uses == was.buffer_uses
-          }
-      }
-    }
-}
-
-proof fn extending_keeps_event(before: History, after: History, event: Event) {
-  require after.extends(before)
-  claim if before.has_event(event) { after.has_event(event) }
-}
-
-spec fn keeps_names<T>(before: NamedIdMap<Text, T>, after: NamedIdMap<Text, T>) -> Bool {
-  every id: Id<T> {
-    if before.has(id) { after.has(id) and after.name_of(id) == before.name_of(id) }
-  }
 }
 
 fn History.announced_operation(self, tag: Id<Tag>) -> Id<Operation>? {

@@ -1,0 +1,175 @@
+// What's always true of a History, and the terms that its claims use. None of this is compiled.
+part of history
+
+spec fn ids_resolve(operations: Operations, tags: Tags, buffers: Buffers) -> Bool {
+  (every id: Id<Operation> {
+    if operations.get(id) is some(operation) {
+      tags.has(operation.tag)
+        and every other in operation.predecessors { operations.has(other) }
+        and every use in operation.buffer_uses {
+          buffers.has(use.buffer) and if use.previous_user is some(user) { operations.has(user) }
+        }
+    }
+  })
+    and every buffer: Id<Buffer> {
+      if buffers.has(buffer) {
+        every id in buffers.at(buffer).users { operations.has(id) }
+      }
+    }
+}
+
+spec fn tags_list_their_operations(operations: Operations, tags: Tags) -> Bool {
+  (every tag: Id<Tag> {
+    if tags.has(tag) {
+      every id in tags.at(tag).operations { operations.has(id) and operations.at(id).tag == tag }
+    }
+  })
+    and every id: Id<Operation> {
+      if operations.get(id) is some(operation) { tags.at(operation.tag).operations.has(id) }
+    }
+}
+
+// Each event belongs to at most one operation, and an operation has at most one of each kind.
+spec fn entries_agree(operations: Operations, tags: Tags, entries: [Entry]) -> Bool {
+  (every at, entry in entries {
+    match entry {
+      :submission(id) => operations.has(id) and operations.at(id).submitted == at + 1
+      :completion(id) => operations.has(id) and operations.at(id).completed == at + 1
+      :release(id) => operations.has(id) and operations.at(id).released == at + 1
+      :unmatched_release(tag) => tags.has(tag)
+    }
+  })
+    and every id: Id<Operation> {
+      if operations.get(id) is some(operation) {
+        (if operation.submitted is some(n) { entries.get(n - 1) == Entry.submission(id) })
+          and (if operation.completed is some(n) { entries.get(n - 1) == Entry.completion(id) })
+          and (if operation.released is some(n) { entries.get(n - 1) == Entry.release(id) })
+      }
+    }
+}
+
+// No completion or release notice is matched to a later submission.
+spec fn submission_comes_first(operations: Operations) -> Bool {
+  every id: Id<Operation> {
+    if operations.get(id) is some(operation) {
+      if operation.submitted is some(submitted) {
+        (if operation.completed is some(n) { submitted < n })
+          and (if operation.released is some(n) { submitted < n })
+      } else {
+        operation.released is none
+          and operation.predecessors.is_empty()
+          and operation.buffer_uses.is_empty()
+      }
+    }
+  }
+}
+
+// A tag lists its submissions oldest first, and only its last operation may be merely announced.
+spec fn tags_are_in_order(operations: Operations, tags: Tags) -> Bool {
+  every tag_id: Id<Tag> {
+    if tags.get(tag_id) is some(tag) {
+      (every at, id in tag.operations {
+        if operations.at(id).is_only_announced() { at == tag.operations.size - 1 }
+      })
+        and every later in 0..tag.operations.size {
+          every earlier in 0..later {
+            if operations.at(tag.operations[earlier]).submitted is some(first)
+                and operations.at(tag.operations[later]).submitted is some(second) {
+              first < second
+            }
+          }
+        }
+    }
+  }
+}
+
+// Neither of a tag's two positions has passed an operation that may still need its event.
+spec fn nothing_waiting_is_passed(operations: Operations, tags: Tags) -> Bool {
+  every tag_id: Id<Tag> {
+    if tags.get(tag_id) is some(tag) {
+      tag.next_to_complete <= tag.operations.size
+        and tag.next_to_release <= tag.operations.size
+        and every at, id in tag.operations {
+          (if at < tag.next_to_complete { operations.at(id).completed is not none })
+            and (if at < tag.next_to_release {
+              not operations.at(id).awaits_release() and not operations.at(id).is_only_announced()
+            })
+        }
+    }
+  }
+}
+
+// A buffer knows its latest use, and each use knows the one before it.
+spec fn uses_are_linked(operations: Operations, buffers: Buffers, next_event: Int) -> Bool {
+  (every buffer: Id<Buffer> {
+    is_last_user(operations, users(buffers, buffer).last(), buffer, next_event)
+  })
+    and every id: Id<Operation> {
+      if operations.get(id) is some(operation) and operation.submitted is some(number) {
+        every use in operation.buffer_uses {
+          is_last_user(operations, use.previous_user, use.buffer, number)
+        }
+      }
+    }
+}
+
+// True if this operation was submitted with the buffer before this event.
+pub spec fn has_used(
+  operations: IdMap<Operation>,
+  id: Id<Operation>,
+  buffer: Id<Buffer>,
+  event: Int,
+) -> Bool {
+  operations.get(id) is some(operation)
+    and operation.submitted is some(number)
+    and number < event
+    and any use in operation.buffer_uses { use.buffer == buffer }
+}
+
+// True if `user` was the last to be submitted with the buffer before this event, or is none and
+// nothing was.
+pub spec fn is_last_user(
+  operations: IdMap<Operation>,
+  user: Id<Operation>?,
+  buffer: Id<Buffer>,
+  event: Int,
+) -> Bool {
+  (if user is some(id) { has_used(operations, id, buffer, event) }) and every other: Id<Operation> {
+    if has_used(operations, other, buffer, event) {
+      user is some(id)
+        and (operations.at(other).submitted else 0) <= (operations.at(id).submitted else 0)
+    }
+  }
+}
+
+spec fn users(buffers: Buffers, buffer: Id<Buffer>) -> [Id<Operation>] {
+  if buffers.has(buffer) { buffers.at(buffer).users } else { [] }
+}
+
+// True if all that `earlier` knew of its events, operations and names is still here.
+spec fn History.extends(self, earlier: History) -> Bool {
+  @entries.size >= earlier.entries.size
+    and (every at, entry in earlier.entries { @entries[at] == entry })
+    and keeps_names(earlier.tags, @tags)
+    and keeps_names(earlier.buffers, @buffers)
+    and every id: Id<Operation> {
+      if earlier.operations.get(id) is some(was) {
+        @operations.get(id) is some(now)
+          and now.tag == was.tag
+          and if was.submitted is not none {
+            now.predecessors == was.predecessors and now.buffer_uses == was.buffer_uses
+          }
+      }
+    }
+}
+
+proof fn extending_keeps_event(before: History, after: History, event: Event) {
+  require after.extends(before)
+  claim if before.has_event(event) { after.has_event(event) }
+}
+
+spec fn keeps_names<T>(before: NamedIdMap<Text, T>, after: NamedIdMap<Text, T>) -> Bool {
+  every id: Id<T> {
+    if before.has(id) { after.has(id) and after.name_of(id) == before.name_of(id) }
+  }
+}
