@@ -56,14 +56,19 @@ fn operation_line(history: History, id: Id<Operation>) -> Text {
 }
 
 pub fn print_totals(totals: Totals) {
-  Console.print("events: {totals.events}")
-  Console.print("submissions: {totals.submissions}")
-  Console.print("in flight: {totals.in_flight}")
-  Console.print("unmatched completions: {totals.unmatched_completions}")
-  Console.print("unmatched releases: {totals.unmatched_releases}")
-  Console.print("buffers: {totals.buffers}")
-  Console.print("buffers not free: {totals.held_buffers}")
-  Console.print("findings: {totals.findings}")
+  text = """
+    events: {totals.events}
+    submissions: {totals.submissions}
+    in flight: {totals.in_flight}
+    unmatched completions: {totals.unmatched_completions}
+    unmatched releases: {totals.unmatched_releases}
+    buffers: {totals.buffers}
+    buffers not free: {totals.held_buffers}
+    findings: {totals.findings}
+
+    """
+
+  io.with_stdout(add => add(text))
 }
 
 pub fn refusal_message(refusal: Refusal) -> Text {

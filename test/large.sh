@@ -75,3 +75,12 @@ awk -v sends="$sends" 'BEGIN {
   print "\n2 complete journal-write-7\n3 complete barrier"
 }' | "$PROGRAM" ingest wide - > /dev/null
 expect_same "$(count wide findings)" $((sends - 1))
+
+# Output that can't be written is a failure like any other.
+if [ -w /dev/full ]; then
+  for command in findings history status; do
+    code=0
+    "$PROGRAM" "$command" wide > /dev/full || code=$?
+    expect_same "$code" 2
+  done
+fi
