@@ -27,3 +27,14 @@ The spec is a short brief, so these were decided without its owner.
 5. Ingesting the same chunk twice leaves the history unchanged.
 6. A crash loses nothing that was reported as ingested, and running the same command again ends
    with the history that one undisturbed run would have made.
+
+## Other rules
+- An operation's predecessors and buffers are sorted by name, and a name given twice counts once.
+- An operation with several incomplete predecessors has a finding for each.
+- Only declared predecessors count, and not theirs in turn. A predecessor's completion counts even
+  if it matched no submission.
+- A release notice may come before its operation's completion.
+- `history` lists operations in the order they were first mentioned, or with `--buffer`, submitted.
+- With both `--tag` and `--buffer`, a result has to match both.
+- A damaged store is refused. But damage to the last chunk that was saved looks like a crash during
+  its write, so that chunk is dropped, and has to be ingested again.

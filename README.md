@@ -1,3 +1,80 @@
 # Ring Completion Auditor
 
-Finds ordering bugs in the recorded submissions and completions of an I/O ring.
+`ring-audit` finds ordering bugs in the recorded submissions and completions of an I/O ring. It
+flags an operation that completes before one that it depends on, and a buffer that's submitted again
+before the zero-copy release notice for its last use.
+
+Build it with `stet build -o ring-audit`, and try the sample:
+
+    $ ./ring-audit ingest store sample.trace
+    3: early completion: flush@2 completed before send-a@1
+    5: buffer reuse: send-b@5 took page-0 before send-a@1 released it
+    $ ./ring-audit findings store --tag flush
+    3: early completion: flush@2 completed before send-a@1
+    $ ./ring-audit history store --buffer page-0
+    send-a@1 buffers=page-0 completed=4 released=6
+    send-b@5 buffers=page-0,page-1
+
+A finding begins with the number of the event that caused it. `flush@2` is the operation that event
+2 submitted with the tag `flush`, and `flush@?` is one whose submission hadn't been seen.
+
+## Commands
+| Command | What it does |
+|-|-|
+| `ingest STORE TRACE...` | Adds trace files, in order, to the folder STORE, which it creates if need be. Prints the new findings, and a summary on standard error. `-` is standard input |
+| `findings STORE [--tag TAG] [--buffer NAME]` | Lists the findings. A tag matches either of a finding's two operations |
+| `history STORE [--tag TAG] [--buffer NAME]` | Lists the operations, with their predecessors and buffers |
+| `status STORE` | Counts the events, the operations in flight, the events that matched nothing and so on |
+
+The exit code is 1 if `findings` listed any, 3 if a line of a trace was refused, and 2 for any other
+failure, such as a tag or a buffer that the history doesn't have. Otherwise it's 0.
+
+Events that the store already has are skipped. So after a crash, or when a file has grown, just run
+the same `ingest` again. It prints only the findings of new events, and `findings` has them all. To
+follow a trace as it's written, use `tail -n +1 -f TRACE | ./ring-audit ingest STORE -`. One
+`ingest` can use a store at a time, and the other commands can run beside it.
+
+## The trace format
+Each line is an event, a comment that begins with `#`, or blank.
+
+    NUMBER submit TAG [after=TAG,...] [buffers=NAME,...]
+    NUMBER complete TAG
+    NUMBER release TAG
+
+- Events are numbered 1, 2, 3 and so on through the whole trace. It can be split into files between
+  any two lines, and the files may overlap.
+- Tags and buffer names are printable ASCII, with no space, comma or equals sign. They're compared
+  as text, so `0x10` isn't `16`.
+- `release` is the kernel's notice for all of an operation's buffers.
+- A tag can be used again. `complete` and `release` go to the oldest operation with that tag that
+  waits for one. `after` means the newest, or if there's none yet, the first to come.
+- Ingestion stops at a malformed line, a gap in the numbers, or an event that differs from the one
+  that the store has under its number. The events before that line are kept.
+- A last line with no newline may be half written, so it's left for a later run.
+
+## Size and speed
+The store is a log of the ingested lines, and each command rebuilds the indexed history from it, in
+memory. For 15 million events (570 MB, with a new tag for each operation), ingestion took about 8
+seconds and a query about 6, with 1.7 GB of memory. So give a long trace's files to one `ingest`, or
+pipe them to it, rather than running it for each.
+
+## What's proved, and what's tested
+These are proved of the history in memory, for every sequence of parsed events:
+- A completion is matched to at most one submission, which is earlier and has its tag, and no
+  submission is completed twice. If any with that tag are waiting, it's matched to the oldest.
+- An operation is reported as early exactly when one of its predecessors has no earlier completion.
+  Which operation `after` means, among those that share its tag, is only tested.
+- A buffer that has been used is free only after a release notice for its latest use, and a
+  submission is reported exactly when it takes a buffer that isn't. No operation has a buffer taken
+  from it before its release without a finding that names it.
+- Each finding holds both of its operations, and a query by tag or buffer selects exactly the
+  findings that involve it.
+- Once a chunk has been accepted, its events stay in the history, and applying it again changes
+  nothing and yields nothing to save.
+- Every id that links events, operations, tags and buffers resolves.
+
+The rest is only tested: parsing, cutting files into chunks and lines, the printed text and its
+order, the `history` and `status` commands, and saving and recovering the log. The tests compare the
+findings with those of a plain model on generated traces. They also try a kill, a power loss and a
+failing disk at each file operation of an ingestion, and two commands at once. test/large.sh kills
+and resumes the built program, and slow/huge.sh does that with 15 million events.
