@@ -180,14 +180,43 @@ test "events that match nothing are kept and counted" with scenarios {
   })
 }
 
-test "generated traces have the model's findings" (steps: List<model.Step>) with scenarios {
+// Compares all that the queries print, and their exit codes, with the model's, under every filter.
+fn expect_models_answers(steps: [model.Step]) {
+  expect run_command("status db") == CommandResult { stdout: model.status(steps) }
+
+  tags: List<model.Tag?> = [none, :a, :b, :c]
+  buffers: List<model.Buffer?> = [none, :x, :y]
+  for tag in tags {
+    for buffer in buffers { expect_filtered_answers(steps, tag, buffer) }
+  }
+}
+
+fn expect_filtered_answers(steps: [model.Step], tag: model.Tag?, buffer: model.Buffer?) {
+  filter = (tag.map(each => " --tag {each.name}") else "")
+    + (buffer.map(each => " --buffer {each.name}") else "")
+  history = run_command("history db{filter}")
+  findings = run_command("findings db{filter}")
+
+  if tag is some(name) and not model.mentions_tag(steps, name) {
+    expect history == findings == failure(2, "the history has no tag named {name.name}")
+  } else if buffer is some(name) and model.last_use_of(steps, name) is none {
+    expect history == findings == failure(2, "the history has no buffer named {name.name}")
+  } else {
+    expect history == CommandResult { stdout: model.history(steps, tag, buffer) }
+    stdout = model.findings(steps, tag, buffer)
+    expect findings == CommandResult { exit_code: if stdout.is_empty() { 0 } else { 1 }, stdout }
+  }
+}
+
+test "generated traces get the model's answers" (steps: List<model.Step>) with scenarios {
   with_tool(() => {
     result = run_command("ingest db -", input: model.lines(steps, 0, steps.size))
     expect result.exit_code == 0 and result.stdout == model.findings(steps)
+    expect_models_answers(steps)
   })
 }
 
-test "overlapping chunks give the model's findings, under every filter" (
+test "overlapping chunks give the model's answers, under every filter" (
   seed: u32,
   chunks: [(u8, u8); 4],
 ) with scenarios {
@@ -197,21 +226,19 @@ test "overlapping chunks give the model's findings, under every filter" (
     for (overlap, size) in chunks {
       start = max(done - Int(overlap), 0)
       end = min(start + Int(size), steps.size)
-      expect run_command("ingest db -", input: model.lines(steps, start, end)).exit_code == 0
-      done = max(done, end)
+      added = max(end - done, 0)
+      summary =
+        "{added.with_noun("new event", "new events")}, {end - start - added} already ingested"
+      stdout = model.findings(steps[..done + added])[model.findings(steps[..done]).size..]
+      expect run_command("ingest db -", input: model.lines(steps, start, end))
+        == CommandResult { stdout, stderr: "-: {summary}\n" }
+
+      done += added
       expect run_command("findings db").stdout == model.findings(steps[..done])
     }
 
     expect run_command("ingest db -", input: model.lines(steps, done, steps.size)).exit_code == 0
-    expect run_command("findings db").stdout == model.findings(steps)
-    for tag in model.Tag.all {
-      expect run_command("findings db --tag {tag.name}").stdout == model.findings(steps, tag)
-    }
-
-    for buffer in model.Buffer.all {
-      expect run_command("findings db --buffer {buffer.name}").stdout
-        == model.findings(steps, only_buffer: buffer)
-    }
+    expect_models_answers(steps)
   })
 }
 

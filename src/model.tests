@@ -59,22 +59,20 @@ pub fn findings(steps: [Step], only_tag: Tag? = none, only_buffer: Buffer? = non
           continue
         }
 
-        label = if start is some(i) and i < at and steps[i] is :submit(_, _, _) {
+        submission = if start is some(i) and i < at and steps[i] is :submit(_, _, _) {
           "{i + 1}"
         } else {
           "?"
         }
 
         text.add("{at + 1}: early completion: {tag.name}@{submitted + 1} ")
-        text.add("completed before {other.name}@{label}\n")
+        text.add("completed before {other.name}@{submission}\n")
       }
     }
 
     :submit(tag, _, buffers) = step else continue
     for buffer in Buffer.all.filter(each => buffers.has(each)) {
-      last_use = steps[..at].find_last_where(
-        each => each is :submit(_, _, used) and used.has(buffer)
-      ) else continue
+      last_use = last_use_of(steps[..at], buffer) else continue
       :submit(other, _, _) = steps[last_use] else panic("only a submission uses a buffer")
       if is_released(steps[..at], last_use) { continue }
       if only_buffer is some(only) and only != buffer { continue }
@@ -86,6 +84,109 @@ pub fn findings(steps: [Step], only_tag: Tag? = none, only_buffer: Buffer? = non
   }
 
   text
+}
+
+// An operation is its tag and where it begins, which is none if it has only been named.
+data Operation { tag: Tag, start: Int? }
+
+// What `history` should print.
+pub fn history(steps: [Step], only_tag: Tag? = none, only_buffer: Buffer? = none) -> Text {
+  var operations = List<Operation>()
+  for at, step in steps {
+    match step {
+      :submit(tag, _, buffers) => if only_buffer is some(only) {
+        if buffers.has(only) { operations.push(Operation { tag, start: at }) }
+      } else {
+        for other in predecessors(steps, at) { operations.push_unique(other) }
+        operations.push_unique(Operation { tag, start: at })
+      }
+      :complete(tag) => if only_buffer is none and completed_by(steps, at) is none {
+        operations.push_unique(Operation { tag, start: at })
+      }
+      :release(_) => {}
+    }
+  }
+
+  if only_tag is some(only) { operations.retain(operation => operation.tag == only) }
+  operations.map(operation => "{label(steps, operation)}{details(steps, operation)}\n").join("")
+}
+
+fn label(steps: [Step], operation: Operation) -> Text {
+  if operation.start is some(at) and steps[at] is :submit(_, _, _) {
+    "{operation.tag.name}@{at + 1}"
+  } else {
+    "{operation.tag.name}@?"
+  }
+}
+
+fn details(steps: [Step], operation: Operation) -> Text {
+  start = operation.start else return ""
+  :submit(_, after, buffers) = steps[start] else return " completed={start + 1}"
+
+  var text = ""
+  if not after.is_empty() {
+    text.add(" after={predecessors(steps, start).map(other => label(steps, other)).join(",")}")
+  }
+
+  if not buffers.is_empty() {
+    names = Buffer.all.filter(each => buffers.has(each)).map(each => "{each.name}")
+    text.add(" buffers={names.join(",")}")
+  }
+
+  for at in 0..steps.size {
+    if completed_by(steps, at) == start { text.add(" completed={at + 1}") }
+  }
+
+  for at in 0..steps.size {
+    if released_by(steps, at) == start { text.add(" released={at + 1}") }
+  }
+
+  text
+}
+
+// What `status` should print.
+pub fn status(steps: [Step]) -> Text {
+  var submissions = 0, in_flight = 0, unmatched_completions = 0, unmatched_releases = 0
+  for at, step in steps {
+    match step {
+      :submit(_, _, _) => {
+        submissions += 1
+        if not is_completed(steps, at) { in_flight += 1 }
+      }
+      :complete(_) => if completed_by(steps, at) is none { unmatched_completions += 1 }
+      :release(_) => if released_by(steps, at) is none { unmatched_releases += 1 }
+    }
+  }
+
+  last_uses = Buffer.all.filter_map(buffer => last_use_of(steps, buffer))
+  """
+    events: {steps.size}
+    submissions: {submissions}
+    in flight: {in_flight}
+    unmatched completions: {unmatched_completions}
+    unmatched releases: {unmatched_releases}
+    buffers: {last_uses.size}
+    buffers not free: {last_uses.count(at => not is_released(steps, at))}
+    findings: {findings(steps).count("\n")}
+
+    """
+}
+
+pub fn mentions_tag(steps: [Step], tag: Tag) -> Bool {
+  steps.any(step => match step {
+    :submit(submitted, after, _) => submitted == tag or after.has(tag)
+    :complete(named) | :release(named) => named == tag
+  })
+}
+
+pub fn last_use_of(steps: [Step], buffer: Buffer) -> Int? {
+  steps.find_last_where(step => step is :submit(_, _, used) and used.has(buffer))
+}
+
+fn predecessors(steps: [Step], submitted: Int) -> List<Operation> {
+  :submit(_, after, _) = steps[submitted] else panic("only a submission has predecessors")
+  tags = Tag.all.filter(each => after.has(each))
+  tags.map(tag => Operation { tag, start: predecessor(steps, submitted, tag) })
 }
 
 fn is_completed(steps: [Step], start: Int) -> Bool {
