@@ -1,7 +1,7 @@
 // These tests run the real main on a simulated machine.
 import server/scenarios {
   CommandResult, becomes_true, check_all_or_nothing, check_concurrent, power_loss, read_file_bytes,
-  run_command, set_disk_fault, start_command, write_file,
+  run_command, set_disk_fault, start_command, wait, write_file,
 }
 import ./helpers { numbered }
 import ./model
@@ -98,6 +98,62 @@ test "a refused line is named, and the events before it are kept" with scenarios
     expect run_command("ingest db -", input: numbered("submit other"))
       == failure(3, "-:1: event 1 differs from the one that was ingested")
     expect run_command("ingest db second").stdout == reuse_line
+  })
+}
+
+// Each comment fills more than a chunk, so a file's events on either side are in different ones.
+fn in_separate_chunks(parts: [Str]) -> Text { parts.join("#".repeat(1_200_000) + "\n") }
+
+test "a summary counts the events of all of a file's chunks" with scenarios {
+  with_tool(() => {
+    expect run_command("ingest db first").exit_code == 0
+    write_file("long", in_separate_chunks([first_part, first_part + second_part, "7 release z\n"]))
+    expect run_command("ingest db long")
+      == CommandResult { stdout: reuse_line, stderr: "long: 4 new events, 6 already ingested\n" }
+  })
+}
+
+test "a refused line is numbered from the start of its own file" with scenarios {
+  with_tool(() => {
+    write_file("long", in_separate_chunks([first_part, second_part, "\n8 release z\n"]))
+    expect run_command("ingest db first long") == CommandResult {
+      exit_code: 3,
+      stdout: early_line + reuse_line,
+      stderr: "first: 3 new events, 0 already ingested\n"
+        + "ring-audit: long:11: expected event 7, but found event 8\n",
+    }
+  })
+}
+
+// A pipe's chunks are whatever has arrived, so this cuts them anywhere, even inside a line.
+test "what's reported doesn't depend on how the input arrives" (
+  seed: u32,
+  piece_sizes: [u8; 8],
+  is_refused: Bool,
+) with scenarios {
+  steps = model.random_steps(seed, 30)
+  input = model.lines(steps, 0, 20) + "# again\n\n" + model.lines(steps, 5, 30)
+  with_tool(() => {
+    process = start_command("ingest db -")
+    var sent = 0
+    for size in piece_sizes {
+      end = min(sent + Int(size), input.size)
+      process.type_text(input[sent..end])
+      wait(10ms)
+      sent = end
+    }
+
+    process.type_text(input[sent..] + if is_refused { "32 release a\n" } else { "" })
+    process.close_input()
+    exit_code = process.wait_for_exit(1s) else panic("the input has ended")
+
+    expect process.stdout() == model.findings(steps)
+    expect (exit_code, process.stderr())
+      == if is_refused {
+        (3, "ring-audit: -:48: expected event 31, but found event 32\n")
+      } else {
+        (0, "-: 30 new events, 15 already ingested\n")
+      }
   })
 }
 
