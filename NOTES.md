@@ -36,5 +36,13 @@ The spec is a short brief, so these were decided without its owner.
 - A release notice may come before its operation's completion.
 - `history` lists operations in the order they were first mentioned, or with `--buffer`, submitted.
 - With both `--tag` and `--buffer`, a result has to match both.
-- A damaged store is refused. But damage to the last chunk that was saved looks like a crash during
-  its write, so that chunk is dropped, and has to be ingested again.
+- A store whose log is damaged before its last chunk is refused by every command.
+- A log that was cut short, or whose last chunk is damaged, has lost its end. That's noticed by the
+  store's file `event-count`, which is raised after each chunk is saved. `findings`, `history` and
+  `status` then refuse the store, and say which events are lost. `ingest` doesn't mention them, and
+  takes the trace again from the first that's lost. To query what's left, remove `event-count`.
+- A lost end is **not** noticed if `event-count` is missing, damaged or no newer than the log's new
+  end. The store then reads as a shorter trace, with no warning. That can happen to a copy that
+  stopped before it reached that file, after a power loss, since the file isn't synced, and to a
+  store from before there was such a file. The next `ingest` of a line brings it up to date with the
+  log as it then is.

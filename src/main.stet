@@ -7,7 +7,7 @@ import ./history { History }
 import ./ingest { RefusedLine }
 import ./query { Filter, UnknownName }
 import ./report
-import ./store
+import ./store { LostEvents }
 
 // Audits the recorded submissions and completions of an I/O ring.
 type Command =
@@ -32,6 +32,9 @@ fn main() -> u8 {
       io.Error(problem) => report_error(exit_failed, problem.unquoted())
       error.Error(problem) => {
         report_error(exit_failed, "{command.store_name()}: {report.store_message(problem)}")
+      }
+      LostEvents(lost) => {
+        report_error(exit_failed, "{command.store_name()}: {report.lost_events_message(lost)}")
       }
       UnknownName(problem) => report_error(exit_failed, report.unknown_name_message(problem))
     }

@@ -1,7 +1,7 @@
 // These tests run the real main on a simulated machine.
 import server/scenarios {
   CommandResult, becomes_true, check_all_or_nothing, check_concurrent, power_loss, read_file_bytes,
-  run_command, set_disk_fault, start_command, wait, write_file,
+  remove_file, run_command, set_disk_fault, start_command, wait, write_file,
 }
 import ./helpers { numbered }
 import ./model
@@ -310,11 +310,12 @@ test "a finding reads the same after its predecessor has been submitted" with sc
 
 const reads: List<Text> = ["history db", "findings db", "status db"]
 const log_files: List<Text> = ["db/trace.0", "db/trace.1", "db/trace.torn"]
+const count_file = "db/event-count"
 
 test "whatever fails, a chunk is ingested whole or not at all" with scenarios {
   with_tool(() => {
     expect run_command("ingest db first").exit_code == 0
-    check_all_or_nothing("ingest db second", reads: reads, ignored_files: log_files)
+    check_all_or_nothing("ingest db second", reads: reads, ignored_files: log_files + [count_file])
   })
 }
 
@@ -375,6 +376,93 @@ test "a damaged store is refused" with scenarios {
 
     expect run_command(each("findings db", "ingest db second"))
       == failure(2, "db: this store is damaged, so ingest the trace into a new one")
+  })
+}
+
+fn lost(first: Int, last: Int) -> CommandResult {
+  failure(2, "db: this store has lost events {first} to {last}, so ingest the trace again")
+}
+
+// Cuts the log just before this text, as an interrupted copy might.
+fn cut_log_at(text: Str) {
+  log = read_file_bytes("db/trace.0") else panic("the store has a log")
+  write_file("db/trace.0", log[..log.find_bytes(text) else panic("the log holds the text")])
+}
+
+test "a log that has lost its end is refused until the trace is ingested again" with scenarios {
+  with_tool(() => {
+    expect run_command("ingest db first second").exit_code == 0
+    whole = reads.map(command => run_command(command))
+
+    cut_log_at("2 submit")
+    for command in reads { expect run_command(command) == lost(1, 6) }
+
+    expect run_command("ingest db second").exit_code == 3
+    expect run_command("ingest db first").exit_code == 0
+    for command in reads { expect run_command(command) == lost(4, 6) }
+
+    expect run_command("ingest db second").exit_code == 0
+    expect reads.map(command => run_command(command)) == whole
+  })
+}
+
+test "a cut is noticed in the log of an ingestion that was killed" with scenarios {
+  with_tool(() => {
+    process = start_command("ingest db -")
+    process.type_text(first_part)
+    expect becomes_true(1s, () => process.stdout() == early_line)
+    process.signal(:kill)
+
+    cut_log_at("3 complete")
+    expect run_command("status db") == lost(1, 3)
+  })
+}
+
+test "no cut or changed byte in the log gives a wrong answer" with scenarios {
+  with_tool(() => {
+    expect run_command("ingest db first second").exit_code == 0
+    log = read_file_bytes("db/trace.0") else panic("the store has a log")
+    whole = run_command("findings db")
+
+    // The log's last line is a trailer, which holds no events.
+    end = (log.find_last('\n') else panic("the log has lines")) + 1
+    trailer = log[..end - 1].find_last('\n') else panic("the log has a trailer")
+    refusals = [
+      failure(2, "db: this store is damaged, so ingest the trace into a new one"),
+      lost(1, 6),
+      lost(4, 6),
+    ]
+
+    for at in 0..end {
+      for damaged in [copy log[..at], concat([log[..at], [log[at] ^ 1], log[at + 1..]])] {
+        write_file("db/trace.0", damaged)
+        answer = run_command("findings db")
+        expect if at < trailer { refusals.has(answer) } else { answer == whole }
+      }
+    }
+  })
+}
+
+test "a store whose count is missing or torn is read as it is, and gets a new one" with scenarios {
+  with_tool(() => {
+    expect run_command("ingest db first second").exit_code == 0
+    match each(none, some(""), some("twelve bytes")) {
+      none => remove_file(count_file)
+      some(torn) => write_file(count_file, torn)
+    }
+
+    expect run_command("findings db").stdout == early_line + reuse_line
+    expect run_command("ingest db first").exit_code == 0
+    cut_log_at("5 submit")
+    expect run_command("findings db") == lost(4, 6)
+  })
+}
+
+test "whatever fails, a store isn't taken for one that has lost events" with scenarios {
+  with_tool(() => {
+    _ = simulate(() => run_command("ingest db first second"))
+    if each(false, true) { power_loss() }
+    expect run_command("status db").exit_code == 0
   })
 }
 

@@ -8,6 +8,7 @@ import ./audit { Finding }
 import ./chunk { Refusal }
 import ./history { History, Operation }
 import ./query { Totals, UnknownName }
+import ./store { LostEvents }
 import ./trace { EventNumber }
 
 pub fn print_findings(history: History, findings: [Finding]) {
@@ -86,6 +87,10 @@ pub fn store_message(problem: error.Error) -> Text {
     :damaged => "this store is damaged, so ingest the trace into a new one"
     else => problem.operator_message()
   }
+}
+
+pub fn lost_events_message(lost: LostEvents) -> Text {
+  "this store has lost events {lost.found + 1} to {lost.saved}, so ingest the trace again"
 }
 
 pub fn unknown_name_message(unknown: UnknownName) -> Text {

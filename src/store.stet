@@ -1,17 +1,22 @@
-// Keeps a history in a folder. The log of ingested chunks is the only thing that's saved, and the
+// Keeps a history in a folder. The log of ingested chunks is the only data that's saved, and the
 // history and its indexes are rebuilt from it. It has no checkpoints, since the history keeps every
 // event, and so a snapshot would be no smaller.
 import error
 import server/wal
 import ./chunk { Applied }
+import ./event_count { EventCount }
 import ./history { History }
 
 const log_name = "trace"
 
 // While this is open, no other process can ingest into the folder.
-pub unique type Store { pub readonly history: History, log: wal.BlockingLog }
+pub unique type Store { pub readonly history: History, log: wal.BlockingLog, count: EventCount }
 
-// Creates the folder and the log if they're missing.
+// The log has fewer events than it once had.
+pub data LostEvents { found: Size, saved: u64 }
+
+// Creates the folder and the log if they're missing. It accepts a log that has lost its end, since
+// ingesting the trace again is what mends that.
 pub fn open(folder: Path) -> Store {
   var history = History.new()
   var log = wal.open_blocking(folder, log_name, record => replay(edit history, record))
@@ -21,13 +26,16 @@ pub fn open(folder: Path) -> Store {
     fail error.other("the log can't be made safe again after a crash")
   }
 
-  Store { history, log }
+  Store { history, log, count: event_count.open(folder) }
 }
 
 // Takes no lock, so it can run during an ingestion.
 pub fn read(folder: Path) -> History {
+  // The count is read first, since an ingestion may raise it once the log has been read.
+  saved = event_count.read(folder)
   var history = History.new()
   wal.read(folder, log_name, record => replay(edit history, record))
+  if history.entries.size < saved { fail LostEvents { found: history.entries.size, saved } }
   history
 }
 
@@ -36,6 +44,7 @@ pub fn read(folder: Path) -> History {
 pub fn Store.add_chunk(edit self, lines: [u8]) -> Applied {
   applied = chunk.apply(edit @history, lines)
   if not applied.new_lines.is_empty() { @log.append(applied.new_lines) }
+  @count.raise_to(@history.entries.size)
   applied
 }
 

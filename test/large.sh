@@ -68,6 +68,19 @@ grep ' send-5000@' expected | cmp - found
 expect_same "$("$PROGRAM" history store --tag send-1)" \
   "send-1@3 after=send-0@1 buffers=page-1 completed=4 released=5"
 
+# A copy whose log was cut short is refused, until the trace has been ingested again.
+cp -R store copy
+log=$(ls -S copy/trace.[01] | head -n 1)
+head -c $(($(wc -c < "$log") / 3)) "$log" > start
+mv start "$log"
+code=0
+"$PROGRAM" status copy 2> message || code=$?
+expect_same "$code" 2
+grep -q "has lost events [0-9]* to $events," message
+"$PROGRAM" ingest copy trace > /dev/null
+findings copy
+cmp found expected
+
 # One operation with as many predecessors as there were sends, each in a field of its own.
 awk -v sends="$sends" 'BEGIN {
   printf "1 submit barrier"
