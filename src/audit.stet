@@ -4,7 +4,7 @@ must only panic explicitly
 
 import idmap { Id }
 import ./history { Buffer, History, Operation, has_used, is_last_user }
-import ./trace { EventNumber }
+import ./trace { Event, EventNumber }
 
 // At this event, `operation` did something before `other` was ready for it.
 pub data Finding { event: EventNumber, operation: Id<Operation>, other: Id<Operation>, kind: Kind }
@@ -87,6 +87,40 @@ pub proof fn no_overlap_goes_unreported(
   } else if history.operations.at(previous).submitted is some(earlier) {
     no_overlap_goes_unreported(history, buffer, holder, previous, earlier)
   }
+}
+
+// The harm is that an older or a later operation with a reused tag hides an early completion. So
+// this starts from a line's `after`, and not from the link that the history made for it.
+pub proof fn no_reused_tag_hides_a_finding(
+  history: History,
+  line: Event,
+  waiter: Id<Operation>,
+  awaited: Id<Operation>,
+  finding: Finding,
+) {
+  require history.has_event(line)
+  require history.operations.has(waiter) and history.operations.has(awaited)
+  require history.operations.at(waiter).submitted == line.number
+  require line.action is :submit(submission)
+    and submission.predecessors.has(history.tag_of(awaited))
+  require is_latest_with_tag(history, awaited, line.number)
+  require finding.operation == waiter and finding.other == awaited
+  require finding.kind is :early_completion
+  require history.operations.at(waiter).completed == finding.event
+  claim finding.is_true_of(history)
+    == not is_before(history.operations.at(awaited).completed, finding.event)
+}
+
+// True if it was submitted before the event, and no other with its tag started in between.
+pub spec fn is_latest_with_tag(history: History, id: Id<Operation>, event: Int) -> Bool {
+  history.operations.get(id) is some(operation)
+    and operation.submitted is some(submitted)
+    and submitted < event
+    and every other: Id<Operation> {
+      if history.operations.get(other) is some(rival) and rival.start() is some(start) {
+        rival.tag != operation.tag or not (submitted < start < event)
+      }
+    }
 }
 
 fn findings_at(history: History, event: EventNumber) -> List<Finding> {

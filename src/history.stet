@@ -52,6 +52,7 @@ pub type History {
   claim tags_are_in_order(@operations, @tags)
   claim nothing_waiting_is_passed(@operations, @tags)
   claim uses_are_linked(@operations, @buffers, @entries.size + 1)
+  claim predecessors_are_linked(@operations)
 
 pub type Outcome = added | repeated
 
@@ -148,8 +149,8 @@ fn History.submit(edit self, tag: Id<Tag>, submission: Submission) {
 
   // These are found first, so that an operation can depend on the last one that had its own tag.
   predecessors = @predecessors_named(submission.predecessors)
-  id = @announced_operation(tag) else @add_operation(tag)
   number = @next_number()
+  id = @announced_operation(tag) else add_operation(edit @operations, edit @tags, tag)
 
   buffer_uses = next_uses(edit @buffers, submission.buffers)
   add_user(edit @buffers, buffer_uses, id)
@@ -178,8 +179,9 @@ fn History.complete(edit self, tag: Id<Tag>) {
     }
   }
 
-  id = @oldest_incomplete(tag) else @add_operation(tag)
-  @operations.at(id).completed = @next_number()
+  number = @next_number()
+  id = @oldest_incomplete(tag) else add_operation(edit @operations, edit @tags, tag)
+  @operations.at(id).completed = number
   @entries.push(:completion(id))
 }
 
@@ -211,16 +213,18 @@ fn History.release(edit self, tag: Id<Tag>) {
 fn History.predecessors_named(edit self, names: [Str]) -> List<Id<Operation>> {
   claim every found in result { @operations.has(found) }
   claim @has_predecessors(result, names)
+  claim every found in result { @is_newest(found) }
   claim @extends(old self) and @entries == old @entries
 
   var predecessors = List<Id<Operation>>()
   for at, name in names {
     invariant every found in predecessors { @operations.has(found) }
     invariant @has_predecessors(predecessors, names[..at])
+    invariant every found in predecessors { @is_newest(found) }
     invariant @extends(old self) and @entries == old @entries
 
     tag = @intern_tag(name)
-    id = @tags.at(tag).operations.last() else @add_operation(tag)
+    id = @tags.at(tag).operations.last() else add_operation(edit @operations, edit @tags, tag)
 
     // Adding a tag or an operation leaves the earlier ones' names alone.
     prove @has_predecessors(predecessors, names[..at]) and @tag_of(id) == name
@@ -311,12 +315,11 @@ fn History.oldest_holder(edit self, tag_id: Id<Tag>) -> Id<Operation>? {
 
 fn History.intern_tag(edit self, name: Str) -> Id<Tag> { @tags.find_or_add_by(name, _ => Tag {}) }
 
-fn History.add_operation(edit self, tag: Id<Tag>) -> Id<Operation> {
-  proved require @tags.has(tag)
-  proved require @announced_operation(tag) is none
+fn add_operation(edit operations: Operations, edit tags: Tags, tag: Id<Tag>) -> Id<Operation> {
+  proved require tags.has(tag)
 
-  id = @operations.add(Operation { tag })
-  @tags.at(tag).operations.push(id)
+  id = operations.add(Operation { tag })
+  tags.at(tag).operations.push(id)
   id
 }
 

@@ -64,17 +64,17 @@ spec fn submission_comes_first(operations: Operations) -> Bool {
   }
 }
 
-// A tag lists its submissions oldest first, and only its last operation may be merely announced.
+// A tag lists its operations oldest first, and one that's merely announced is its only one.
 spec fn tags_are_in_order(operations: Operations, tags: Tags) -> Bool {
   every tag_id: Id<Tag> {
     if tags.get(tag_id) is some(tag) {
       (every at, id in tag.operations {
-        if operations.at(id).is_only_announced() { at == tag.operations.size - 1 }
+        if operations.at(id).is_only_announced() { at == 0 and tag.operations.size == 1 }
       })
         and every later in 0..tag.operations.size {
           every earlier in 0..later {
-            if operations.at(tag.operations[earlier]).submitted is some(first)
-                and operations.at(tag.operations[later]).submitted is some(second) {
+            if operations.at(tag.operations[earlier]).start() is some(first)
+                and operations.at(tag.operations[later]).start() is some(second) {
               first < second
             }
           }
@@ -97,6 +97,34 @@ spec fn nothing_waiting_is_passed(operations: Operations, tags: Tags) -> Bool {
         }
     }
   }
+}
+
+// An operation starts with its submission, or with a completion that matched none.
+pub spec fn Operation.start(self) -> EventNumber? { @submitted else @completed }
+
+// Each name in a submission's `after` is linked to the operation that it means.
+spec fn predecessors_are_linked(operations: Operations) -> Bool {
+  every id: Id<Operation> {
+    if operations.get(id) is some(operation) and operation.submitted is some(number) {
+      every predecessor in operation.predecessors { is_meant_at(operations, predecessor, number) }
+    }
+  }
+}
+
+// True if this is the newest operation with its tag that started before the event, or if there was
+// none, the first to start from then on.
+spec fn is_meant_at(operations: Operations, id: Id<Operation>, event: Int) -> Bool {
+  operations.get(id) is some(meant) and every other: Id<Operation> {
+    if other != id and operations.get(other) is some(rival) and rival.tag == meant.tag {
+      meant.start() is some(start)
+        and rival.start() is some(rival_start)
+        and if rival_start < event { rival_start < start < event } else { start < rival_start }
+    }
+  }
+}
+
+spec fn History.is_newest(self, id: Id<Operation>) -> Bool {
+  @operations.get(id) is some(operation) and @tags.at(operation.tag).operations.last() == id
 }
 
 // A buffer knows its latest use, and each use knows the one before it.
