@@ -34,6 +34,26 @@ pub spec fn Finding.is_true_of(self, history: History) -> Bool {
   }
 }
 
+// Findings are ordered by event, and one event's by the name of the predecessor or the buffer.
+pub spec fn Finding.comes_before(self, later: Finding, history: History) -> Bool {
+  opaque
+  if @event != later.event { return @event < later.event }
+  if not @resolves_in(history) or not later.resolves_in(history) { return false }
+  match (@kind, later.kind) {
+    (:early_completion, :early_completion) => history.tag_of(@other) < history.tag_of(later.other)
+    (:buffer_reuse(first), :buffer_reuse(second)) =>
+      history.buffers.name_of(first) < history.buffers.name_of(second)
+    else => false
+  }
+}
+
+// No finding comes before itself, so this also says that none is listed twice.
+pub spec fn is_in_order(history: History, findings: [Finding]) -> Bool {
+  every later in 0..findings.size {
+    every earlier in 0..later { findings[earlier].comes_before(findings[later], history) }
+  }
+}
+
 // Returns the findings of this event and all later ones, in order.
 pub fn findings_from(history: History, first: EventNumber) -> List<Finding> {
   claim every finding in result { finding.resolves_in(history) }
@@ -41,8 +61,11 @@ pub fn findings_from(history: History, first: EventNumber) -> List<Finding> {
     result.has(finding) == (finding.event >= first and finding.is_true_of(history))
   }
 
+  claim is_in_order(history, result)
+
   var findings = List<Finding>()
   for event in first..history.next_number() {
+    invariant is_in_order(history, findings)
     invariant every finding: Finding {
       findings.has(finding) == (first <= finding.event < event and finding.is_true_of(history))
     }
@@ -129,6 +152,8 @@ fn findings_at(history: History, event: EventNumber) -> List<Finding> {
     result.has(finding) == (finding.event == event and finding.is_true_of(history))
   }
 
+  claim is_in_order(history, result)
+
   match history.entries[event - 1] {
     :submission(id) => buffer_reuses(history, id, event)
     :completion(id) => early_completions(history, id, event)
@@ -147,9 +172,19 @@ fn early_completions(
     result.has(finding) == (finding.event == event and finding.is_true_of(history))
   }
 
+  claim is_in_order(history, result)
+
   var findings = List<Finding>()
   predecessors = history.operations.at(operation).predecessors
   for at, other in predecessors {
+    invariant is_in_order(history, findings)
+    invariant every found in findings {
+      found.event == event
+        and found.operation == operation
+        and found.kind is :early_completion
+        and predecessors[..at].has(found.other)
+    }
+
     invariant every done in predecessors[..at] {
       is_before(history.operations.at(done).completed, event)
         or findings.has(Finding { event, operation, other: done, kind: :early_completion })
@@ -170,9 +205,18 @@ fn buffer_reuses(history: History, operation: Id<Operation>, event: EventNumber)
     result.has(finding) == (finding.event == event and finding.is_true_of(history))
   }
 
+  claim is_in_order(history, result)
+
   var findings = List<Finding>()
   uses = history.operations.at(operation).buffer_uses
   for at, use in uses {
+    invariant is_in_order(history, findings)
+    invariant every found in findings {
+      found.event == event
+        and found.resolves_in(history)
+        and any done in uses[..at] { found.kind == :buffer_reuse(done.buffer) }
+    }
+
     invariant every done in uses[..at] {
       if done.previous_user is some(other) {
         is_before(history.operations.at(other).released, event)

@@ -53,6 +53,7 @@ pub type History {
   claim nothing_waiting_is_passed(@operations, @tags)
   claim uses_are_linked(@operations, @buffers, @entries.size + 1)
   claim predecessors_are_linked(@operations)
+  claim lists_are_sorted(@operations, @tags, @buffers)
 
 pub type Outcome = added | repeated
 
@@ -209,7 +210,7 @@ fn History.release(edit self, tag: Id<Tag>) {
   @entries.push(:release(id))
 }
 
-// Returns the newest operation with each tag. If there's none, it announces the tag's first one.
+// Returns the newest operation with each tag.
 fn History.predecessors_named(edit self, names: [Str]) -> List<Id<Operation>> {
   claim every found in result { @operations.has(found) }
   claim @has_predecessors(result, names)
@@ -223,15 +224,22 @@ fn History.predecessors_named(edit self, names: [Str]) -> List<Id<Operation>> {
     invariant every found in predecessors { @is_newest(found) }
     invariant @extends(old self) and @entries == old @entries
 
-    tag = @intern_tag(name)
-    id = @tags.at(tag).operations.last() else add_operation(edit @operations, edit @tags, tag)
-
-    // Adding a tag or an operation leaves the earlier ones' names alone.
-    prove @has_predecessors(predecessors, names[..at]) and @tag_of(id) == name
-    predecessors.push(id)
+    predecessors.push(@newest_named(name))
   }
 
   predecessors
+}
+
+// If no operation has the tag yet, this announces its first one.
+fn History.newest_named(edit self, name: Str) -> Id<Operation> {
+  claim @is_newest(result) and @tag_of(result) == name
+  claim @extends(old self) and @entries == old @entries
+  claim every id: Id<Operation> {
+    if (old self).is_newest(id) { @is_newest(id) }
+  }
+
+  tag = @intern_tag(name)
+  @tags.at(tag).operations.last() else add_operation(edit @operations, edit @tags, tag)
 }
 
 // Adds any buffers that are new, and notes who used each one last.
@@ -313,7 +321,12 @@ fn History.oldest_holder(edit self, tag_id: Id<Tag>) -> Id<Operation>? {
   none
 }
 
-fn History.intern_tag(edit self, name: Str) -> Id<Tag> { @tags.find_or_add_by(name, _ => Tag {}) }
+fn History.intern_tag(edit self, name: Str) -> Id<Tag> {
+  tag = @tags.find_or_add_by(name, _ => Tag {})
+  prove keeps_names(old @tags, @tags)
+  proof names_stay_sorted(old @operations, old @tags, old @buffers, @operations, @tags, @buffers)
+  tag
+}
 
 fn add_operation(edit operations: Operations, edit tags: Tags, tag: Id<Tag>) -> Id<Operation> {
   proved require tags.has(tag)

@@ -127,6 +127,40 @@ spec fn History.is_newest(self, id: Id<Operation>) -> Bool {
   @operations.get(id) is some(operation) and @tags.at(operation.tag).operations.last() == id
 }
 
+// An operation's predecessors and buffers are sorted by name, and none is listed twice.
+spec fn lists_are_sorted(operations: Operations, tags: Tags, buffers: Buffers) -> Bool {
+  every id: Id<Operation> {
+    if operations.get(id) is some(operation) {
+      (every at, later in operation.predecessors {
+        every before in 0..at {
+          tags.name_of(operations.at(operation.predecessors[before]).tag)
+            < tags.name_of(operations.at(later).tag)
+        }
+      })
+        and every at, later in operation.buffer_uses {
+          every before in 0..at {
+            buffers.name_of(operation.buffer_uses[before].buffer) < buffers.name_of(later.buffer)
+          }
+        }
+    }
+  }
+}
+
+proof fn names_stay_sorted(
+  old_operations: Operations,
+  old_tags: Tags,
+  old_buffers: Buffers,
+  operations: Operations,
+  tags: Tags,
+  buffers: Buffers,
+) {
+  require ids_resolve(old_operations, old_tags, old_buffers)
+  require lists_are_sorted(old_operations, old_tags, old_buffers)
+  require keeps_names(old_tags, tags) and keeps_names(old_buffers, buffers)
+  require identical(operations, old_operations)
+  claim lists_are_sorted(operations, tags, buffers)
+}
+
 // A buffer knows its latest use, and each use knows the one before it.
 spec fn uses_are_linked(operations: Operations, buffers: Buffers, next_event: Int) -> Bool {
   (every buffer: Id<Buffer> {

@@ -52,22 +52,50 @@ pub fn findings(history: History, filter: Filter) -> List<Finding> {
     }
   }
 
+  claim if succeeds { audit.is_in_order(history, result) }
+  claim if succeeds {
+    every later in 0..result.size {
+      every earlier in 0..later { result[earlier] != result[later] }
+    }
+  }
+
   claim succeeds == filter.has_known_names(history)
 
   var selected = audit.findings_from(history, 1)
   if filter.tag is some(name) {
-    tag = find_tag(history, name)
-    selected.retain(finding => {
-      [finding.operation, finding.other].any(id => history.operations.at(id).tag == tag)
-    })
+    keep_with_tag(edit selected, history, find_tag(history, name))
   }
 
   if filter.buffer is some(name) {
-    buffer = find_buffer(history, name)
-    selected.retain(finding => finding.kind == :buffer_reuse(buffer))
+    keep_with_buffer(edit selected, history, find_buffer(history, name))
   }
 
   selected
+}
+
+fn keep_with_tag(edit selected: List<Finding>, history: History, tag: Id<Tag>) {
+  proved require audit.is_in_order(history, selected)
+  claim audit.is_in_order(history, selected)
+  claim every finding: Finding {
+    selected.has(finding) == ((old selected).has(finding) and involves(history, finding, tag))
+  }
+
+  selected.retain(finding => involves(history, finding, tag))
+}
+
+fn involves(history: History, finding: Finding, tag: Id<Tag>) -> Bool {
+  history.operations.get(finding.operation)?.tag == tag
+    or history.operations.get(finding.other)?.tag == tag
+}
+
+fn keep_with_buffer(edit selected: List<Finding>, history: History, buffer: Id<Buffer>) {
+  proved require audit.is_in_order(history, selected)
+  claim audit.is_in_order(history, selected)
+  claim every finding: Finding {
+    selected.has(finding) == ((old selected).has(finding) and finding.kind == :buffer_reuse(buffer))
+  }
+
+  selected.retain(finding => finding.kind == :buffer_reuse(buffer))
 }
 
 pub fn operations(history: History, filter: Filter) -> List<Id<Operation>> {
@@ -102,6 +130,13 @@ pub fn totals(history: History) -> Totals {
 }
 
 fn find_tag(history: History, name: Str) -> Id<Tag> {
+  claim succeeds == (history.tags.find(name) is not none)
+  claim if succeeds {
+    history.tags.has(result) and every tag: Id<Tag> {
+      if history.tags.has(tag) { (tag == result) == (history.tags.name_of(tag) == name) }
+    }
+  }
+
   history.tags.find(name) else fail UnknownName.tag(name)
 }
 

@@ -13,8 +13,18 @@ pub data Event { number: EventNumber, tag: Str, action: Action }
 
 pub type Action = submit(Submission) | complete | release
 
-// The parser sorts each list and drops its repeats.
-pub data Submission { predecessors: List<Str> = [], buffers: List<Str> = [] }
+pub type Submission {
+  pub readonly predecessors: List<Str> = [],
+  pub readonly buffers: List<Str> = [],
+}
+  claim is_ascending(@predecessors) and is_ascending(@buffers)
+
+// True if the names are sorted, and none is repeated.
+pub spec fn is_ascending(names: [Str]) -> Bool {
+  every later in 0..names.size {
+    every earlier in 0..later { names[earlier] < names[later] }
+  }
+}
 
 pub table SyntaxError | message: Str {
   bad_character       | "an event may hold only printable ASCII characters"
@@ -47,19 +57,21 @@ pub fn parse_line(line: [u8]) -> Event? {
   tag = words.next() else fail SyntaxError.bad_tag
   if not is_name(tag) { fail SyntaxError.bad_tag }
 
+  var predecessors = List<Str>(), buffers = List<Str>()
   while words.next() is some(field) {
-    :submit(submission) = edit action else fail SyntaxError.bad_field
+    if action is not :submit(_) { fail SyntaxError.bad_field }
     match field.cut('=') {
-      ("after", some(list)) => add_names(edit submission.predecessors, list)
-      ("buffers", some(list)) => add_names(edit submission.buffers, list)
+      ("after", some(list)) => add_names(edit predecessors, list)
+      ("buffers", some(list)) => add_names(edit buffers, list)
       else => fail SyntaxError.bad_field
     }
   }
 
   // A vectored write may name one buffer twice, and that isn't a reuse.
-  if edit action is :submit(submission) {
-    sort_unique(edit submission.predecessors)
-    sort_unique(edit submission.buffers)
+  if action is :submit(_) {
+    sort_unique(edit predecessors)
+    sort_unique(edit buffers)
+    action = :submit(Submission { predecessors, buffers })
   }
 
   Event { number, tag, action }
@@ -82,6 +94,10 @@ fn add_names(edit names: List<Str>, list: Str) {
 }
 
 fn sort_unique(edit names: List<Str>) {
+  claim is_ascending(names)
+  claim every name in old names { names.has(name) }
+  claim every name in names { (old names).has(name) }
+
   names.sort()
   names.dedup()
 }
