@@ -1,5 +1,7 @@
 // Applies a chunk of a trace to the history. Ingesting a chunk and replaying it from the log both
 // come through here, so they can't disagree.
+part chunk_rules
+
 import ./history { History, OutOfSequence }
 import ./trace { SyntaxError }
 
@@ -10,12 +12,6 @@ pub data Applied {
   accepted_lines: Size = 0,
   repeated_events: Size = 0,
   refusal: Refusal? = none,  // why it stopped at the line after the accepted ones
-}
-
-// True if the line is blank, a comment or an event that's in the history.
-spec fn is_ingested(history: History, line: [u8]) -> Bool {
-  parsed = trace.parse_line(line) catch _ { return false }
-  if parsed is some(event) { history.has_event(event) } else { true }
 }
 
 // Stops at the first line that's refused, and keeps the events before it.
@@ -34,8 +30,36 @@ pub fn apply(edit history: History, chunk: [u8]) -> Applied {
     identical(history, old history) and result.new_lines.is_empty() and result.refusal is none
   }
 
+  // A chunk of valid next events is accepted, even among comments and events that were ingested.
+  claim if carries_on(old history, lines(chunk)) { result.refusal is none }
+
+  // Otherwise the counts lead to the line that can't be accepted.
+  claim result.accepted_lines <= lines(chunk).size
+  claim (result.refusal is none) == (result.accepted_lines == lines(chunk).size)
+  claim if lines(chunk).get(result.accepted_lines) is some(line) {
+    not is_acceptable(history, line)
+  }
+
+  claim every line in lines(chunk)[..result.accepted_lines] { is_ingested(history, line) }
+  claim event_count(lines(chunk)[..result.accepted_lines])
+    == result.repeated_events + history.entries.size - old history.entries.size
+
   var applied = Applied {}
-  for line in lines(chunk) {
+  all = lines(chunk)
+  for at, line in all {
+    invariant applied.accepted_lines == at and applied.refusal is none
+    invariant every done in all[..at] { is_ingested(history, done) }
+    invariant every other: [u8] {
+      if is_ingested(old history, other) { is_ingested(history, other) }
+    }
+
+    invariant event_count(all[..at])
+      == applied.repeated_events + history.entries.size - old history.entries.size
+    invariant if carries_on(old history, all) {
+      history.entries.size
+        == old history.entries.size + all[..at].count(each => not is_ingested(old history, each))
+    }
+
     apply_line(edit history, line, edit applied) catch e {
       applied.refusal = match e {
         SyntaxError(problem) => :malformed(problem)
@@ -57,6 +81,18 @@ fn lines(chunk: [u8]) -> List<[u8]> {
 
 fn apply_line(edit history: History, line: [u8], edit applied: Applied) {
   claim applied.refusal == old applied.refusal
+  claim applied.accepted_lines == old applied.accepted_lines
+  claim succeeds == is_acceptable(old history, line)
+  claim history.entries.size
+    == old history.entries.size
+      + if succeeds and not is_ingested(old history, line) { 1 } else { 0 }
+  claim applied.repeated_events
+    == old applied.repeated_events
+      + if is_ingested(old history, line) and number_of(line) is not none { 1 } else { 0 }
+  claim if fails {
+    identical(history, old history) and applied.new_lines == old applied.new_lines
+  }
+
   claim if succeeds { is_ingested(history, line) }
   claim every other: [u8] {
     if is_ingested(old history, other) { is_ingested(history, other) }

@@ -68,6 +68,7 @@ pub fn History.record(edit self, event: Event) -> Outcome {
   spec was_known = (old self).has_event(event)
   claim succeeds == (was_known or event.number == (old self).next_number())
   claim if succeeds { @has_event(event) and (result is :repeated) == was_known }
+  claim @entries.size == old @entries.size + if succeeds and not was_known { 1 } else { 0 }
   claim if fails or was_known { identical(self, old self) }
   claim every earlier: Event {
     if (old self).has_event(earlier) { @has_event(earlier) }
