@@ -44,10 +44,27 @@ pub fn apply(edit history: History, chunk: [u8]) -> Applied {
   claim event_count(lines(chunk)[..result.accepted_lines])
     == result.repeated_events + history.entries.size - old history.entries.size
 
+  // The lines to save are those of the events that were added, and they lead to the same history.
+  claim are_lines_of_events(history, (old history).next_number(), split_lines(result.new_lines))
+  claim identical(replayed(old history, split_lines(result.new_lines)), some(history))
+
+  claim identical(
+    replayed(old history, split_lines(chunk)),
+    if result.refusal is none { some(history) } else { none },
+  )
+
   var applied = Applied {}
   all = lines(chunk)
   for at, line in all {
     invariant applied.accepted_lines == at and applied.refusal is none
+    invariant applied.new_lines.is_empty() or applied.new_lines.last() == '\n'
+    invariant are_lines_of_events(
+      history,
+      (old history).next_number(),
+      split_lines(applied.new_lines),
+    )
+    invariant identical(replayed(old history, split_lines(applied.new_lines)), some(history))
+    invariant identical(replayed(old history, all[..at]), some(history))
     invariant every done in all[..at] { is_ingested(history, done) }
     invariant every other: [u8] {
       if is_ingested(old history, other) { is_ingested(history, other) }
@@ -66,6 +83,7 @@ pub fn apply(edit history: History, chunk: [u8]) -> Applied {
         OutOfSequence(problem) => :out_of_sequence(problem)
       }
 
+      proof a_refusal_ends_a_replay(old history, all, at + 1)
       break
     }
 
@@ -76,10 +94,22 @@ pub fn apply(edit history: History, chunk: [u8]) -> Applied {
 }
 
 fn lines(chunk: [u8]) -> List<[u8]> {
+  claim result == split_lines(chunk)
+  claim every line in result { not line.has('\n') }
+
+  proof parts_join(chunk[..max(chunk.size - 1, 0)], '\n', [])
   if chunk.is_empty() { [] } else { (chunk.strip_suffix("\n") else chunk).split('\n').list() }
 }
 
 fn apply_line(edit history: History, line: [u8], edit applied: Applied) {
+  proved require applied.new_lines.is_empty() or applied.new_lines.last() == '\n'
+  proved require not line.has('\n')
+  claim applied.new_lines.is_empty() or applied.new_lines.last() == '\n'
+  claim if succeeds and not is_ingested(old history, line) {
+    split_lines(applied.new_lines) == split_lines(old applied.new_lines) + [line]
+  }
+
+  claim identical(with_line(old history, line), if succeeds { some(history) } else { none })
   claim applied.refusal == old applied.refusal
   claim applied.accepted_lines == old applied.accepted_lines
   claim succeeds == is_acceptable(old history, line)
@@ -106,8 +136,20 @@ fn apply_line(edit history: History, line: [u8], edit applied: Applied) {
   match history.record(event) {
     :repeated => applied.repeated_events += 1
     :added => {
+      proof adding_a_line(applied.new_lines, line)
       applied.new_lines.extend(line)
       applied.new_lines.push('\n')
     }
   }
+}
+
+// The harm is that a restart rebuilds another history than the one that was reported on. This holds
+// even if the chunk was refused partway. Nothing calls it, since it's here for its claim.
+pub fn saved_lines_rebuild_the_history(before: History, chunk: [u8]) -> ProofOnly<Bool> {
+  claim result
+
+  var ingested = copy before, rebuilt = copy before
+  saved = apply(edit ingested, chunk).new_lines
+  replay = apply(edit rebuilt, saved)
+  proof_only(replay.refusal is none and identical(rebuilt, ingested))
 }

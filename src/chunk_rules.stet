@@ -28,3 +28,61 @@ spec fn carries_on(history: History, lines: [[u8]]) -> Bool {
         == history.next_number() + lines[..at].count(each => not is_ingested(history, each))
   }
 }
+
+// What's between the newlines. The last line needn't end with one.
+pub spec fn split_lines(text: [u8]) -> [[u8]] {
+  parts = text.parts('\n')
+  if parts.last() is some(last) and last.is_empty() { parts[..parts.size - 1] } else { parts }
+}
+
+// True if each of the history's events from `first` on has one of these lines, in order, and
+// there are no others.
+spec fn are_lines_of_events(history: History, first: Int, lines: [[u8]]) -> Bool {
+  first + lines.size == history.next_number()
+    and every at, line in lines { number_of(line) == first + at and is_ingested(history, line) }
+}
+
+// The history after these lines, or none if one of them is refused.
+pub spec fn replayed(history: History, lines: [[u8]]) -> History? {
+  last = lines.last() else return history
+  with_line(try replayed(history, lines[..lines.size - 1]), last)
+}
+
+// This isn't a spec function, since those can't call a method that edits.
+fn with_line(history: History, line: [u8]) -> History? {
+  var next = copy history
+  parsed = trace.parse_line(line) catch _ { return none }
+  if parsed is some(event) {
+    _ = next.record(event) catch _ { return none }
+  }
+
+  next
+}
+
+proof fn adding_a_line(text: [u8], line: [u8]) {
+  require text.is_empty() or text.last() == '\n'
+  require not line.has('\n')
+  claim split_lines(text + line + ['\n']) == split_lines(text) + [line]
+
+  parts_join(line, '\n', [])
+  if not text.is_empty() {
+    body = text[..text.size - 1]
+    prove text == body + ['\n'] + []
+    prove text + line + ['\n'] == body + ['\n'] + (line + ['\n'] + [])
+    parts_join(body, '\n', [])
+    parts_join(body, '\n', line + ['\n'] + [])
+  }
+}
+
+proof fn a_refusal_ends_a_replay(history: History, lines: [[u8]], count: Int) {
+  require 0 <= count <= lines.size
+  claim if replayed(history, lines[..count]) is none { replayed(history, lines) is none }
+
+  if count < lines.size {
+    rest = lines[..lines.size - 1]
+    prove rest[..count] == lines[..count]
+    a_refusal_ends_a_replay(history, rest, count)
+  } else {
+    prove lines[..count] == lines
+  }
+}

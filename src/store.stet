@@ -3,7 +3,7 @@
 // event, and so a snapshot would be no smaller.
 import error
 import server/wal
-import ./chunk { Applied }
+import ./chunk { Applied, replayed, split_lines }
 import ./event_count { EventCount }
 import ./history { History }
 
@@ -42,6 +42,23 @@ pub fn read(folder: Path) -> History {
 // Returns once the chunk's new events are on disk. If it fails, the history in memory may be ahead
 // of the log, so the Store must not be used again.
 pub fn Store.add_chunk(edit self, lines: [u8]) -> Applied {
+  // All that's logged is one record, which rebuilds the history when it's replayed.
+  claim wal.BlockingLog.append.calls.size <= 1
+  claim before wal.BlockingLog.append(_, record) {
+    last chunk.apply returned applied and record == applied.new_lines
+  }
+
+  claim if succeeds {
+    identical(replayed(old @history, split_lines(result.new_lines)), some(@history))
+      and (result.new_lines.is_empty() or wal.BlockingLog.append(_, result.new_lines) returned _)
+  }
+
+  // The count is raised only once the events are in the log.
+  claim before EventCount.raise_to(_, _) {
+    last chunk.apply returned applied
+      and (applied.new_lines.is_empty() or wal.BlockingLog.append returned _)
+  }
+
   applied = chunk.apply(edit @history, lines)
   if not applied.new_lines.is_empty() { @log.append(applied.new_lines) }
   @count.raise_to(@history.entries.size)
@@ -49,5 +66,10 @@ pub fn Store.add_chunk(edit self, lines: [u8]) -> Applied {
 }
 
 fn replay(edit history: History, record: [u8]) -> Bool {
+  claim identical(
+    replayed(old history, split_lines(record)),
+    if result { some(history) } else { none },
+  )
+
   chunk.apply(edit history, record).refusal is none
 }
