@@ -30,3 +30,40 @@ test "a malformed line says what's wrong" {
   expect parse_line(each("1 submit a b", "1 submit a c=d", "1 complete a after=b")) fails :bad_field
   expect parse_line("1 submit a {each("after=", "after=b,", "buffers=x=y")}") fails :bad_list
 }
+
+test "a name may hold any printable ASCII character but a space, a comma or an equals sign" {
+  for byte in 0..256 {
+    name = concat(["a", [u8(byte)], "z"])
+    is_allowed = '!' <= byte <= '~' and byte != ',' and byte != '='
+    line = concat(["1 complete ", name])
+    parsed = parse_line(line) catch _ { none }
+    expect parsed.map(event => copy event.tag.bytes) == if is_allowed { some(name) } else { none }
+  }
+}
+
+// These look like other parts of a line, or like each other.
+const odd_names: List<Text> = ["#", "0x10", "16", "016", "A", "a", "a@1", "after", "ab", "submit"]
+
+type NameIndex = Int where 0 <= it < 10
+
+test "a submission is read as the sets of names that were written" (
+  number: EventNumber,
+  tag: NameIndex,
+  names: List<(NameIndex, Bool, Bool)>,
+) {
+  var line = "{number} submit {odd_names[tag]}", field = ""
+  var predecessors = Set<Text>(), buffers = Set<Text>()
+  for (index, is_buffer, is_joined) in names {
+    name = odd_names[index]
+    wanted = if is_buffer { "buffers" } else { "after" }
+    line.add(if is_joined and field == wanted { ",{name}" } else { " {wanted}={name}" })
+    field = wanted
+    _ = if is_buffer { buffers.add(name) } else { predecessors.add(name) }
+  }
+
+  event = parse_line(line) else panic("the line holds an event")
+  :submit(submission) = event.action else panic("the event is a submission")
+  expect event.number == number and event.tag == odd_names[tag]
+  expect submission.predecessors.join(" ") == predecessors.keys().sorted().join(" ")
+  expect submission.buffers.join(" ") == buffers.keys().sorted().join(" ")
+}
