@@ -73,6 +73,13 @@ test "a half-written line waits until the file has grown" with scenarios {
   })
 }
 
+test "blanks after the last newline aren't a half-written line" with scenarios {
+  with_tool(() => {
+    expect run_command("ingest db -", input: "1 submit a\r\n \t")
+      == CommandResult { stderr: "-: 1 new event, 0 already ingested\n" }
+  })
+}
+
 test "lines from a pipe are saved and audited as they arrive" with scenarios {
   with_tool(() => {
     process = start_command("ingest db -")
@@ -162,6 +169,8 @@ test "a wrong command line or a missing file exits with 2" with scenarios {
     expect run_command("ingest db third") == failure(2, "third: no such file or folder")
     expect run_command("ingest db").exit_code == 2
     expect run_command("ingest first second").exit_code == 2
+    not_a_store = run_command("status first")
+    expect not_a_store.exit_code == 2 and not_a_store.stderr.starts_with("ring-audit: first: ")
   })
 }
 
@@ -353,6 +362,31 @@ test "a chunk that can't be saved isn't reported as ingested" with scenarios {
   })
 }
 
+test "after a kill, nothing is called ingested until the log is safe again" with scenarios {
+  with_tool(() => {
+    expect run_command("ingest db first").exit_code == 0
+
+    // This is what a kill leaves if it comes between the write and the sync.
+    log = read_file_bytes("db/trace.0") else panic("the store has a log")
+    write_file("db/trace.0", log[..trailer_start(log)])
+    remove_file(count_file)
+
+    set_disk_fault(:full)
+    refused = run_command("ingest db first")
+    expect refused.exit_code == 2 and refused.stdout == ""
+    expect refused.stderr.ends_with("the log can't be made safe again after a crash\n")
+
+    set_disk_fault(:ok)
+    expect run_command("ingest db first").stderr.ends_with("0 new events, 3 already ingested\n")
+  })
+}
+
+// The log's last line holds no events. It's written once those before it are synced.
+fn trailer_start(log: [u8]) -> Int {
+  end = log.find_last('\n') else panic("the log has lines")
+  log[..end].find_last('\n') else panic("the log has a trailer")
+}
+
 // Leaves out the zeros that the log keeps as room to grow, since opening it trims them.
 fn log_contents() -> List<List<u8>> {
   log_files.filter_map(name => read_file_bytes(name)).map(log => log.filter(byte => byte != 0))
@@ -406,6 +440,14 @@ test "a log that has lost its end is refused until the trace is ingested again" 
   })
 }
 
+test "the loss of a single event is noticed" with scenarios {
+  with_tool(() => {
+    expect run_command("ingest db first -", input: "4 release last\n").exit_code == 0
+    cut_log_at("4 release")
+    expect run_command("status db") == lost(4, 4)
+  })
+}
+
 test "a cut is noticed in the log of an ingestion that was killed" with scenarios {
   with_tool(() => {
     process = start_command("ingest db -")
@@ -423,10 +465,8 @@ test "no cut or changed byte in the log gives a wrong answer" with scenarios {
     expect run_command("ingest db first second").exit_code == 0
     log = read_file_bytes("db/trace.0") else panic("the store has a log")
     whole = run_command("findings db")
-
-    // The log's last line is a trailer, which holds no events.
     end = (log.find_last('\n') else panic("the log has lines")) + 1
-    trailer = log[..end - 1].find_last('\n') else panic("the log has a trailer")
+    trailer = trailer_start(log)
     refusals = [
       failure(2, "db: this store is damaged, so ingest the trace into a new one"),
       lost(1, 6),

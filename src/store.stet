@@ -18,6 +18,8 @@ pub data LostEvents { found: Size, saved: u64 }
 // Creates the folder and the log if they're missing. It accepts a log that has lost its end, since
 // ingesting the trace again is what mends that.
 pub fn open(folder: Path) -> Store {
+  claim if succeeds { last wal.BlockingLog.repair returned true }
+
   var history = History.new()
   var log = wal.open_blocking(folder, log_name, record => replay(edit history, record))
 
@@ -31,6 +33,10 @@ pub fn open(folder: Path) -> Store {
 
 // Takes no lock, so it can run during an ingestion.
 pub fn read(folder: Path) -> History {
+  claim if succeeds {
+    last event_count.read returned count and result.entries.size >= count
+  }
+
   // The count is read first, since an ingestion may raise it once the log has been read.
   saved = event_count.read(folder)
   var history = History.new()
