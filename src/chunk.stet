@@ -33,7 +33,7 @@ pub fn apply(edit history: History, chunk: [u8]) -> Applied {
   // A chunk of valid next events is accepted, even among comments and events that were ingested.
   claim if carries_on(old history, lines(chunk)) { result.refusal is none }
 
-  // Otherwise the counts lead to the line that can't be accepted.
+  // It stops only at a line that can't be accepted, and counts the lines and events before that.
   claim result.accepted_lines <= lines(chunk).size
   claim (result.refusal is none) == (result.accepted_lines == lines(chunk).size)
   claim if lines(chunk).get(result.accepted_lines) is some(line) {
@@ -41,13 +41,14 @@ pub fn apply(edit history: History, chunk: [u8]) -> Applied {
   }
 
   claim every line in lines(chunk)[..result.accepted_lines] { is_ingested(history, line) }
-  claim event_count(lines(chunk)[..result.accepted_lines])
+  claim count_events(lines(chunk)[..result.accepted_lines])
     == result.repeated_events + history.entries.size - old history.entries.size
 
   // The lines to save are those of the events that were added, and they lead to the same history.
   claim are_lines_of_events(history, (old history).next_number(), split_lines(result.new_lines))
   claim identical(replayed(old history, split_lines(result.new_lines)), some(history))
 
+  // This is what makes `apply` a replay, when it's given those lines.
   claim identical(
     replayed(old history, split_lines(chunk)),
     if result.refusal is none { some(history) } else { none },
@@ -70,7 +71,7 @@ pub fn apply(edit history: History, chunk: [u8]) -> Applied {
       if is_ingested(old history, other) { is_ingested(history, other) }
     }
 
-    invariant event_count(all[..at])
+    invariant count_events(all[..at])
       == applied.repeated_events + history.entries.size - old history.entries.size
     invariant if carries_on(old history, all) {
       history.entries.size

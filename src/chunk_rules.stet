@@ -18,7 +18,7 @@ spec fn is_acceptable(history: History, line: [u8]) -> Bool {
   is_ingested(history, line) or number_of(line) == history.next_number()
 }
 
-spec fn event_count(lines: [[u8]]) -> Int { lines.count(line => number_of(line) is not none) }
+spec fn count_events(lines: [[u8]]) -> Int { lines.count(line => number_of(line) is not none) }
 
 // True if the lines carry on from the history: each is one that it has, or the next new event.
 spec fn carries_on(history: History, lines: [[u8]]) -> Bool {
