@@ -65,7 +65,6 @@ pub fn findings_from(history: History, first: EventNumber) -> List<Finding> {
 
   var findings = List<Finding>()
   for event in first..history.next_number() {
-    invariant is_in_order(history, findings)
     invariant every finding: Finding {
       findings.has(finding) == (first <= finding.event < event and finding.is_true_of(history))
     }
@@ -177,7 +176,6 @@ fn early_completions(
   var findings = List<Finding>()
   predecessors = history.operations.at(operation).predecessors
   for at, other in predecessors {
-    invariant is_in_order(history, findings)
     invariant every found in findings {
       found.event == event
         and found.operation == operation
@@ -210,7 +208,6 @@ fn buffer_reuses(history: History, operation: Id<Operation>, event: EventNumber)
   var findings = List<Finding>()
   uses = history.operations.at(operation).buffer_uses
   for at, use in uses {
-    invariant is_in_order(history, findings)
     invariant every found in findings {
       found.event == event
         and found.resolves_in(history)

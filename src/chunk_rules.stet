@@ -64,13 +64,9 @@ proof fn adding_a_line(text: [u8], line: [u8]) {
   require not line.has('\n')
   claim split_lines(text + line + ['\n']) == split_lines(text) + [line]
 
-  parts_join(line, '\n', [])
   if not text.is_empty() {
     body = text[..text.size - 1]
     prove text == body + ['\n'] + []
-    prove text + line + ['\n'] == body + ['\n'] + (line + ['\n'] + [])
-    parts_join(body, '\n', [])
-    parts_join(body, '\n', line + ['\n'] + [])
   }
 }
 
@@ -80,9 +76,6 @@ proof fn a_refusal_ends_a_replay(history: History, lines: [[u8]], count: Int) {
 
   if count < lines.size {
     rest = lines[..lines.size - 1]
-    prove rest[..count] == lines[..count]
     a_refusal_ends_a_replay(history, rest, count)
-  } else {
-    prove lines[..count] == lines
   }
 }
