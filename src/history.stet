@@ -183,6 +183,9 @@ fn History.complete(edit self, tag: Id<Tag>) {
 
   number = @next_number()
   id = @oldest_incomplete(tag) else add_operation(edit @operations, edit @tags, tag)
+
+  // No earlier completion is overwritten. Saying so makes the proof much quicker.
+  prove entries_agree(@operations, @tags, @entries) and @operations.at(id).completed is none
   @operations.at(id).completed = number
   @entries.push(:completion(id))
 }
