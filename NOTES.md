@@ -31,6 +31,7 @@ The spec is a short brief, so these were decided without its owner.
 ## Other rules
 - An operation's predecessors and buffers are sorted by name, and a name given twice counts once.
 - An operation with several incomplete predecessors has a finding for each.
+- Findings are listed once each, by event, and one event's by the predecessor's or buffer's name.
 - Only declared predecessors count, and not theirs in turn. A predecessor's completion counts even
   if it matched no submission.
 - A release notice may come before its operation's completion.
@@ -39,10 +40,10 @@ The spec is a short brief, so these were decided without its owner.
 - A store whose log is damaged before its last chunk is refused by every command.
 - A log that was cut short, or whose last chunk is damaged, has lost its end. That's noticed by the
   store's file `event-count`, which is raised after each chunk is saved. `findings`, `history` and
-  `status` then refuse the store, and say which events are lost. `ingest` doesn't mention them, and
+  `status` then refuse the store, and say which events are lost. `ingest` doesn't refuse it, and
   takes the trace again from the first that's lost. To query what's left, remove `event-count`.
-- A lost end is **not** noticed if `event-count` is missing, damaged or no newer than the log's new
-  end. The store then reads as a shorter trace, with no warning. That can happen to a copy that
-  stopped before it reached that file, after a power loss, since the file isn't synced, and to a
-  store from before there was such a file. The next `ingest` of a line brings it up to date with the
-  log as it then is.
+- A lost end is **not** noticed if `event-count` is missing, is damaged, or counts no more events
+  than are left. The store then reads as a shorter trace, with no warning. So check a copy by its
+  `status`, since one that was interrupted may not have reached that file. The count can also lag
+  after a crash, and a store from before there was one has none. The next `ingest` of any line
+  raises it to what the log then has.

@@ -53,28 +53,51 @@ Each line is an event, a comment that begins with `#`, or blank.
 - A last line with no newline may be half written, so it's left for a later run.
 
 ## Size and speed
-The store is a log of the ingested lines, and each command rebuilds the indexed history from it, in
-memory. For 15 million events (570 MB, with a new tag for each operation), ingestion took about 8
-seconds and a query about 6, with 1.7 GB of memory. So give a long trace's files to one `ingest`, or
-pipe them to it, rather than running it for each.
+The store is a log of the ingested lines, with a count of them that shows if the log has been cut
+short. Each command rebuilds the indexed history from the log, in memory.
+
+For 15 million events (570 MB, with a new tag for each operation), ingestion took about 8 seconds
+and a query about 6, with 1.7 GB of memory. So give a long trace's files to one `ingest`, or pipe
+them to it, rather than running it for each.
 
 ## What's proved, and what's tested
 These are proved of the history in memory, for every sequence of parsed events:
 - A completion is matched to at most one submission, which is earlier and has its tag, and no
   submission is completed twice. If any with that tag are waiting, it's matched to the oldest.
-- An operation is reported as early exactly when one of its predecessors has no earlier completion.
-  Which operation `after` means, among those that share its tag, is only tested.
+- Each name in `after` is linked to the newest earlier operation with that tag, or if there was
+  none, to the first that comes. A completion that matched nothing counts as an operation here.
+- An operation is reported as early exactly when one of those predecessors has no earlier
+  completion. So another operation with the same tag can neither hide a finding nor cause one.
 - A buffer that has been used is free only after a release notice for its latest use, and a
   submission is reported exactly when it takes a buffer that isn't. No operation has a buffer taken
   from it before its release without a finding that names it.
 - Each finding holds both of its operations, and a query by tag or buffer selects exactly the
-  findings that involve it.
-- Once a chunk has been accepted, its events stay in the history, and applying it again changes
-  nothing and yields nothing to save.
+  findings that involve it. They're in order of event, and then of the predecessor's or the
+  buffer's name, and none is listed twice.
 - Every id that links events, operations, tags and buffers resolves.
 
-The rest is only tested: parsing, cutting files into chunks and lines, the printed text and its
-order, the `history` and `status` commands, and saving and recovering the log. The tests compare the
-findings with those of a plain model on generated traces. They also try a kill, a power loss and a
-failing disk at each file operation of an ingestion, and two commands at once. test/large.sh kills
-and resumes the built program, and slow/huge.sh does that with 15 million events.
+These are proved of each chunk of lines, taking the parser's reading of a line as given:
+- A chunk is accepted if its new events are the next ones, in order, and its other lines are blank,
+  comments or events that the history had. It stops only at a line that's malformed, leaves a gap or
+  conflicts, and its counts of lines and of repeated events are right.
+- Once a chunk has been accepted, its events stay in the history, and applying it again changes
+  nothing and yields nothing to save.
+- The lines kept for saving are those of the events that were added, each once and in order.
+  Replaying them on the earlier history gives the very same history, even if the chunk was refused
+  partway.
+- The store reports a chunk as added only after the log has accepted exactly those lines, as one
+  record. That the log gives its records back after a crash is only tested here.
+
+The rest is only tested:
+- **Parsing,** on examples, on generated submissions and on every byte in a name. All that's proved
+  is that a submission's names come out sorted, with no repeats.
+- **What the commands print,** and which operations `history` lists and `status` counts. The output
+  and exit codes of all four commands are compared with a plain model's on generated traces, under
+  every filter.
+- **Cutting an input into chunks,** and adding up their line numbers and counts. The tests use files
+  of several chunks, and pipes whose data arrives in random pieces.
+- **Recovery.** The tests try a kill, a power loss and a failing disk at each file operation of an
+  ingestion, and two commands at once. test/large.sh kills and resumes the built program, and
+  slow/huge.sh does that with 15 million events.
+- **Damage.** The tests cut a small log at every byte, and change each byte of it. Checksums and the
+  store's count of its events are checked at run time, and NOTES.md says what they can miss.
