@@ -366,9 +366,7 @@ test "after a kill, nothing is called ingested until the log is safe again" with
   with_tool(() => {
     expect run_command("ingest db first").exit_code == 0
 
-    // This is what a kill leaves if it comes between the write and the sync.
-    log = read_file_bytes("db/trace.0") else panic("the store has a log")
-    write_file("db/trace.0", log[..trailer_start(log)])
+    leave_log_unsynced()
     remove_file(count_file)
 
     set_disk_fault(:full)
@@ -379,6 +377,13 @@ test "after a kill, nothing is called ingested until the log is safe again" with
     set_disk_fault(:ok)
     expect run_command("ingest db first").stderr.ends_with("0 new events, 3 already ingested\n")
   })
+}
+
+// Leaves the log as a kill does if it comes between the last chunk's write and its sync. The next
+// ingestion then moves the log to its other file.
+fn leave_log_unsynced() {
+  log = read_file_bytes("db/trace.0") else panic("the store has a log")
+  write_file("db/trace.0", log[..trailer_start(log)])
 }
 
 // The log's last line holds no events. It's written once those before it are synced.
@@ -515,4 +520,12 @@ test "two commands at once act as if one ran after the other" with scenarios {
   )
 
   with_tool(() => check_concurrent(one, other, reads: reads, busy: ["another process"]))
+}
+
+test "a query can run beside the ingestion that resumes after a kill" with scenarios {
+  with_tool(() => {
+    expect run_command("ingest db first").exit_code == 0
+    leave_log_unsynced()
+    check_concurrent("findings db", "ingest db second", reads: reads)
+  })
 }
