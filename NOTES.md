@@ -37,6 +37,8 @@ The spec is a short brief, so these were decided without its owner.
 - A release notice may come before its operation's completion.
 - `history` lists operations in the order they were first mentioned, or with `--buffer`, submitted.
 - With both `--tag` and `--buffer`, a result has to match both.
+- A query beside an `ingest` answers for the trace up to the end of some chunk. If an `ingest` moves
+  the log as it starts, the query reads it again, and gives up with 2 only after 20 tries.
 - A store whose log is damaged before its last chunk is refused by every command.
 - A log that was cut short, or whose last chunk is damaged, has lost its end. That's noticed by the
   store's file `event-count`, which is raised after each chunk is saved. `findings`, `history` and

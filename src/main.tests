@@ -536,7 +536,7 @@ test "a query can run beside the ingestion that resumes after a kill" with scena
 }
 
 // These are more file operations than an ingestion or a query makes, as the test below checks.
-const ingest_operations = 60
+const ingest_operations = 70
 const query_operations = 20
 
 test "wherever an ingestion was killed, a query beside the next one gets a true answer"

@@ -1,6 +1,7 @@
 // Keeps a history in a folder. The log of ingested chunks is the only data that's saved, and the
 // history and its indexes are rebuilt from it. It has no checkpoints, since the history keeps every
 // event, and so a snapshot would be no smaller.
+import backoff
 import error
 import server/wal
 import ./chunk { Applied, replayed, split_lines }
@@ -8,6 +9,9 @@ import ./event_count { EventCount }
 import ./history { History }
 
 const log_name = "trace"
+
+// An ingestion moves the log at most once, so only a long series of them can use these up.
+const max_read_attempts = 20
 
 // While this is open, no other process can ingest into the folder.
 pub unique type Store { pub readonly history: History, log: wal.BlockingLog, count: EventCount }
@@ -39,9 +43,23 @@ pub fn read(folder: Path) -> History {
 
   // The count is read first, since an ingestion may raise it once the log has been read.
   saved = event_count.read(folder)
+
+  // An ingestion that starts meanwhile may move the log to its other file. That fails the read as
+  // busy, and it has to begin again from an empty history.
+  history = backoff.retry(
+    () => read_log(folder),
+    should_retry: problem => problem.cause is :busy,
+    max_attempts: max_read_attempts,
+    max_delay: 1s,
+  )
+
+  if history.entries.size < saved { fail LostEvents { found: history.entries.size, saved } }
+  history
+}
+
+fn read_log(folder: Path) -> History {
   var history = History.new()
   wal.read(folder, log_name, record => replay(edit history, record))
-  if history.entries.size < saved { fail LostEvents { found: history.entries.size, saved } }
   history
 }
 
