@@ -207,6 +207,17 @@ test "a mistyped name isn't taken for one that has no findings" with scenarios {
   })
 }
 
+test "a second tag or buffer is refused, so that the first isn't silently dropped" with scenarios {
+  command = each("findings", "history")
+  with_tool(() => {
+    expect run_command("ingest db first second").exit_code == 0
+    for (option, one, other) in [("--tag", "flush", "send-b"), ("--buffer", "page-0", "page-1")] {
+      expect run_command("{command} db {option} {one} {option} {other}")
+        == failure(2, "{option} was given twice (see --help)")
+    }
+  })
+}
+
 test "operations are listed by tag, by buffer, or by both" with scenarios {
   send_a = "send-a@1 buffers=page-0 completed=4 released=6\n"
   flush = "flush@2 after=send-a@1 completed=3\n"
