@@ -36,7 +36,7 @@ The spec is a short brief, so these were decided without its owner.
   if it matched no submission.
 - A release notice may come before its operation's completion.
 - `history` lists operations in the order they were first mentioned, or with `--buffer`, submitted.
-- With both `--tag` and `--buffer`, a result has to match both.
+- With both `--tag` and `--buffer`, a result has to match both. Giving either twice is refused.
 - A query beside an `ingest` answers for the trace up to the end of some chunk. If an `ingest` moves
   the log as it starts, the query reads it again, and gives up with 2 only after 20 tries.
 - A store whose log is damaged before its last chunk is refused by every command.

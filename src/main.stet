@@ -26,7 +26,7 @@ const exit_failed: u8 = 2
 const exit_trace_refused: u8 = 3
 
 fn main() -> u8 {
-  command = cli.read<Command>("ring-audit") catch e { return cli.report(e) }
+  command = cli.read<Command>("ring-audit", reject_repeats: true) catch e { return cli.report(e) }
   run(command) catch e {
     match e {
       io.Error(problem) => report_error(exit_failed, problem.unquoted())
