@@ -68,6 +68,7 @@ These are proved of the history in memory, for every sequence of parsed events:
   none, to the first that comes. A completion that matched nothing counts as an operation here.
 - An operation is reported as early exactly when one of those predecessors has no earlier
   completion. So another operation with the same tag can neither hide a finding nor cause one.
+- A release notice goes to the oldest operation with its tag that still holds buffers, if any does.
 - A buffer that has been used is free only after a release notice for its latest use, and a
   submission is reported exactly when it takes a buffer that isn't. No operation has a buffer taken
   from it before its release without a finding that names it.

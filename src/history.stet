@@ -197,6 +197,11 @@ fn History.release(edit self, tag: Id<Tag>) {
   claim @entries.last() == Entry.unmatched_release(tag)
     or (@entries.last() is some(:release(id)) and @operations.at(id).tag == tag)
 
+  // An operation that holds no buffers never uses up a notice.
+  claim if @entries.last() is some(:release(id)) {
+    (old @operations).get(id) is some(holder) and holder.awaits_release()
+  }
+
   // If any submissions with this tag hold buffers, the notice goes to the oldest.
   claim every id: Id<Operation> {
     if (old @operations).get(id) is some(waiting)

@@ -66,6 +66,9 @@ fn read_log(folder: Path) -> History {
 // Returns once the chunk's new events are on disk. If it fails, the history in memory may be ahead
 // of the log, so the Store must not be used again.
 pub fn Store.add_chunk(edit self, lines: [u8]) -> Applied {
+  // It answers for the whole chunk that it was given.
+  claim if succeeds { last chunk.apply(_, lines) returned result }
+
   // All that's logged is one record, which rebuilds the history when it's replayed.
   claim wal.BlockingLog.append.calls.size <= 1
   claim before wal.BlockingLog.append(_, record) {
