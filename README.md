@@ -27,12 +27,15 @@ A finding begins with the number of the event that caused it. `flush@2` is the o
 | `status STORE` | Counts the events, the operations in flight, the events that matched nothing and so on |
 
 The exit code is 1 if `findings` listed any, 3 if a line of a trace was refused, and 2 for any other
-failure, such as a tag or a buffer that the history doesn't have. Otherwise it's 0.
+failure, such as a tag or a buffer that the history doesn't have. Otherwise it's 0. A closed output
+pipe, as with `| head`, ends any command with 141, even an `ingest` that hasn't finished.
 
 Events that the store already has are skipped. So after a crash, or when a file has grown, just run
 the same `ingest` again. It prints only the findings of new events, and `findings` has them all. To
 follow a trace as it's written, use `tail -n +1 -f TRACE | ./ring-audit ingest STORE -`. One
 `ingest` can use a store at a time, and the other commands can run beside it.
+
+Give a store a folder of its own, since it uses the names `trace.*` and `event-count` there.
 
 ## The trace format
 Each line is an event, a comment that begins with `#`, or blank.
@@ -67,7 +70,7 @@ These are proved of the history in memory, for every sequence of parsed events:
 - Each name in `after` is linked to the newest earlier operation with that tag, or if there was
   none, to the first that comes. A completion that matched nothing counts as an operation here.
 - An operation is reported as early exactly when one of those predecessors has no earlier
-  completion. So another operation with the same tag can neither hide a finding nor cause one.
+  completion.
 - A release notice goes to the oldest operation with its tag that still holds buffers, if any does.
 - A buffer that has been used is free only after a release notice for its latest use, and a
   submission is reported exactly when it takes a buffer that isn't. No operation has a buffer taken
@@ -76,6 +79,9 @@ These are proved of the history in memory, for every sequence of parsed events:
   findings that involve it. They're in order of event, and then of the predecessor's or the
   buffer's name, and none is listed twice.
 - Every id that links events, operations, tags and buffers resolves.
+
+When a tag is used again, these rules may pick another operation than the recorder meant, which can
+hide a finding or cause one. NOTES.md has examples. A new tag for each operation rules that out.
 
 These are proved of each chunk of lines, taking the parser's reading of a line as given:
 - A chunk is accepted if its new events are the next ones, in order, and its other lines are blank,
@@ -98,7 +104,7 @@ The rest is only tested:
 - **Cutting an input into chunks,** and adding up their line numbers and counts. The tests use files
   of several chunks, and pipes whose data arrives in random pieces.
 - **Recovery.** The tests try a kill, a power loss and a failing disk at each file operation of an
-  ingestion, and two commands at once. test/large.sh kills and resumes the built program, and
-  slow/huge.sh does that with 15 million events.
+  ingestion, two commands at once, and queries beside an ingestion that resumes. test/large.sh kills
+  and resumes the built program, and slow/huge.sh does that with 15 million events.
 - **Damage.** The tests cut a small log at every byte, and change each byte of it. Checksums and the
   store's count of its events are checked at run time, and NOTES.md says what they can miss.

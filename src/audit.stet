@@ -112,7 +112,8 @@ pub proof fn no_overlap_goes_unreported(
 }
 
 // The harm is that an older or a later operation with a reused tag hides an early completion. So
-// this starts from a line's `after`, and not from the link that the history made for it.
+// this starts from a line's `after`, and not from the link that the history made for it. It takes
+// the history's word for which of a tag's operations each completion belongs to.
 pub proof fn no_reused_tag_hides_a_finding(
   history: History,
   line: Event,
