@@ -1,34 +1,7 @@
 # Notes
 
 ## Open questions
-The spec is a short brief, so these were decided without its owner.
-
-- **What is the trace format?** The spec gives none, so README.md defines one. Its events are
-  numbered from 1, because nothing else tells a chunk that is ingested twice from a program that
-  did the same thing twice.
-- **What does "split across runs" mean?** It's read as runs of the auditor. A store holds one
-  trace, so a recorder that restarts must go on numbering, or be given a new store.
-- **May a tag be used again?** Yes, since ring tags are often addresses. Completions and release
-  notices then go to the oldest operation that waits for one, and a dependency means the newest
-  operation with that tag. That's a guess, and in these cases a wrong one gets no warning. Should
-  they get one, or should a tag that's still in use be refused?
-  - Two are in flight with one tag. `submit a; submit b after=a; submit a; complete a; complete b`
-    has no finding, even if it was the second `a` that completed.
-  - The recorder drops a completion or a notice. Each later one with that tag then goes to the
-    operation before its own, for the rest of the trace.
-  - `after` names an operation that's still to come. In
-    `submit b after=a; submit a; complete b; complete a`, `b` is reported. If those four repeat,
-    the second `b` isn't, since its `after` means the first `a`.
-- **Is every buffer a zero-copy buffer?** Yes: the spec frees a buffer only by a release notice. A
-  recorder leaves other buffers out, or writes the notice itself when the operation completes.
-- **Is a completion or a release notice that matches nothing a finding?** No, since a finding names
-  two operations. It's kept in the history and counted.
-- **Should a store with no `event-count` be refused?** It isn't, since a power loss or an older
-  version can leave a whole store without one. But so can an interrupted copy, which then reads as
-  a shorter trace with no warning (see the last rule below).
-- **Should a last line with no newline fail the `ingest`?** It doesn't, since the file may still be
-  growing. `ingest` warns and exits with 0. If the file was finished, that event is never audited,
-  and `findings` can exit with 0 though the line held one.
+None.
 
 ## Rules that must always hold
 1. A completion is matched to at most one submission, which has its tag, and no submission is
@@ -41,8 +14,40 @@ The spec is a short brief, so these were decided without its owner.
 5. Ingesting the same chunk twice leaves the history unchanged.
 6. A crash loses nothing that was reported as ingested, and running the same command again ends
    with the history that one undisturbed run would have made.
+7. When `ingest` exits with 0, every event in its inputs is in the store.
+8. With `--finished`, a file gives the same history with or without its last newline, however often
+   it's ingested.
+9. An event is counted as a guessed match exactly when more than one submission could have taken
+   it, however the trace was split or repeated.
 
 ## Other rules
+- The trace format is the one in README.md. Its events are numbered from 1, because nothing else
+  tells a chunk that is ingested twice from a program that did the same thing twice.
+- A store holds one trace, so a recorder that restarts must go on numbering, or be given a new store.
+- A tag may be used again, even while it's in use. Completions and release notices go to the oldest
+  operation that waits for one, and a dependency means the newest operation with that tag. That may
+  not be what the recorder meant:
+  - Two are in flight with one tag. `submit a; submit b after=a; submit a; complete a; complete b`
+    has no finding, even if it was the second `a` that completed. Event 4 is a guessed match.
+  - The recorder drops a completion or a notice. Each later one with that tag then goes to the
+    operation before its own, for the rest of the trace, and is a guessed match.
+  - `after` names an operation that's still to come. In
+    `submit b after=a; submit a; complete b; complete a`, `b` is reported. If those four repeat,
+    the second `b` isn't, since its `after` means the first `a`. This isn't counted as a guess.
+- A completion is a guessed match if two or more submissions with its tag haven't completed. A
+  release notice is one if two or more still hold buffers, whether or not they've completed.
+- `status` counts the guessed matches. If the store has any, `findings` warns once, and so does an
+  `ingest` that ends with 0, 3 or 4. The warning changes no exit code and no standard output.
+- `findings` gives that warning before anything else, so it comes under any filter, even an unknown
+  name, and when the output is cut short. Its count is in plain digits, as in `status`.
+- Every buffer is a zero-copy buffer, which only a release notice frees. A recorder leaves other
+  buffers out, or writes the notice itself when the operation completes.
+- A completion or a release notice that matches nothing isn't a finding, since a finding names two
+  operations. It's kept in the history and counted.
+- With `--finished`, an input's last line is treated as if it had its newline. Otherwise a last line
+  with no newline is left, later files are still read, and `ingest` warns and exits with 4, unless
+  it exits with 2 or 3. That's so even if the store has the line's event, but not if the line is
+  blank or a comment.
 - An operation's predecessors and buffers are sorted by name, and a name given twice counts once.
 - An operation with several incomplete predecessors has a finding for each.
 - Findings are listed once each, by event, and one event's by the predecessor's or buffer's name.
@@ -61,6 +66,8 @@ The spec is a short brief, so these were decided without its owner.
   `history` and `status` then refuse the store, and say which events are lost. `ingest` doesn't
   refuse it, and takes the trace again from the first that's lost. To query what's left, remove
   `event-count`.
+- A store with no `event-count` is accepted, since a power loss or an older version can leave a whole
+  store without one.
 - A lost end is **not** noticed if `event-count` is missing, is damaged, or counts no more events
   than are left. The store then reads as a shorter trace, with no warning. So check a copy by its
   `status`, since one that was interrupted may not have reached that file. The count can also lag
