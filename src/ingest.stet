@@ -16,9 +16,10 @@ pub data Summary {
   has_unfinished_line: Bool = false,
 }
 
-pub fn ingest(edit store: Store, take input: io.Reader) -> Summary {
+// A finished input won't grow, so its last line needs no newline.
+pub fn ingest(edit store: Store, take input: io.Reader, is_finished: Bool) -> Summary {
   var summary = Summary {}, line_number = 1
-  while buffer_lines(edit input) is some(size) {
+  while buffer_lines(edit input, is_finished) is some(size) {
     first = store.history.next_number()
     applied = store.add_chunk(input.buffered()[..size])
     input.skip(size)
@@ -37,8 +38,8 @@ pub fn ingest(edit store: Store, take input: io.Reader) -> Summary {
 }
 
 // Reads until there's a whole line in the buffer, and returns the size of all its whole lines.
-// Returns none if the input ends first.
-fn buffer_lines(edit input: io.Reader) -> Size? {
+// If the input ends first, what's left counts as a line only in a finished input.
+fn buffer_lines(edit input: io.Reader, is_finished: Bool) -> Size? {
   // A pipe's lines are saved as they arrive, since the next ones may take a long time.
   least = if input.size() is none { 1 } else { chunk_size }
   var searched = 0
@@ -47,5 +48,5 @@ fn buffer_lines(edit input: io.Reader) -> Size? {
     searched = input.buffered().size
   }
 
-  none
+  if is_finished and searched > 0 { searched } else { none }
 }

@@ -11,14 +11,21 @@ import ./store { LostEvents }
 
 // Audits the recorded submissions and completions of an I/O ring.
 type Command =
-  | ingest(store: cli.File, traces: Traces)  // add trace files to a store, or - for standard input
-  | findings(store: cli.File, Filter)        // list the findings, and exit with 1 if there are any
-  | history(store: cli.File, Filter)         // list the operations
-  | status(store: cli.File)                  // count what a store holds
+  // add trace files to a store, or - for standard input
+  | ingest(store: cli.File, traces: Traces, IngestOptions)
+  | findings(store: cli.File, Filter)  // list the findings, and exit with 1 if there are any
+  | history(store: cli.File, Filter)   // list the operations
+  | status(store: cli.File)            // count what a store holds
 
 Command is cli.Cli
 
 type Traces = List<cli.FileOrDash> where it.size > 0, "needs a trace file"
+
+data IngestOptions {
+  finished: Bool,  // no input will grow, so take a last line that has no newline
+}
+
+IngestOptions is cli.Cli { finished as "--finished" }
 
 const exit_ok: u8 = 0
 const exit_has_findings: u8 = 1
@@ -43,25 +50,26 @@ fn main() -> u8 {
 
 fn Command.store_name(self) -> Str {
   match self {
-    :ingest(folder, _) | :findings(folder, _) | :history(folder, _) | :status(folder) =>
+    :ingest(folder, _, _) | :findings(folder, _) | :history(folder, _) | :status(folder) =>
       folder.text()
   }
 }
 
 fn run(command: Command) -> u8 {
   match command {
-    :ingest(folder, traces) => ingest_traces(folder.path(), traces)
+    :ingest(folder, traces, options) => ingest_traces(folder.path(), traces, options.finished)
     :findings(folder, filter) => list_findings(store.read(folder.path()), filter)
     :history(folder, filter) => list_operations(store.read(folder.path()), filter)
     :status(folder) => show_status(store.read(folder.path()))
   }
 }
 
-fn ingest_traces(folder: Path, traces: [cli.FileOrDash]) -> u8 {
+fn ingest_traces(folder: Path, traces: [cli.FileOrDash], is_finished: Bool) -> u8 {
   var opened = store.open(folder)
   for trace in traces {
     name = trace.text()
-    summary = ingest.ingest(edit opened, io.reader_or_stdin(trace.path())) catch RefusedLine(line) {
+    input = io.reader_or_stdin(trace.path())
+    summary = ingest.ingest(edit opened, input, is_finished) catch RefusedLine(line) {
       message = report.refusal_message(line.refusal)
       return report_error(exit_trace_refused, "{name}:{line.line_number}: {message}")
     }

@@ -82,6 +82,69 @@ test "blanks after the last newline aren't a half-written line" with scenarios {
   })
 }
 
+test "with --finished, a last line is added, skipped or refused as if it had its newline"
+    with scenarios {
+  (last_line, exit_code, stdout, stderr) = each(
+    ("3 complete f", 0, "3: early completion: f@2 completed before w@1\n", "3 new events, 0"),
+    ("3 complete w\r", 0, "", "3 new events, 0"),
+    ("1 submit w", 0, "", "2 new events, 1"),
+    ("# the end", 0, "", "2 new events, 0"),
+    (" \t", 0, "", "2 new events, 0"),
+    ("3 comp", 3, "", ":3: expected submit, complete or release"),
+    ("4 complete f", 3, "", ":3: expected event 3, but found event 4"),
+    ("2 submit f", 3, "", ":3: event 2 differs"),
+  )
+
+  name = each("t", "-")
+  trace = "1 submit w\n2 submit f after=w\n{last_line}"
+  with_tool(() => {
+    write_file("t", trace)
+    result = run_command("ingest db {name} --finished", input: trace)
+    expect result.exit_code == exit_code and result.stdout == stdout
+    expect result.stderr.contains(stderr)
+
+    write_file("t", trace + "\n")
+    expect run_command("ingest whole -").exit_code == 0
+    expect run_command("ingest whole {name}", input: trace + "\n") == result
+    expect run_command("history db") == run_command("history whole")
+  })
+}
+
+test "--finished covers each input, and doesn't join one's last line to the next" with scenarios {
+  with_tool(() => {
+    write_file("one", "1 submit x buffers=p\n2 complete x")
+    write_file("two", "3 submit y buffers=p\n4 comp")
+    expect run_command("ingest db one two --finished") == CommandResult {
+      exit_code: 3,
+      stdout: "3: buffer reuse: y@3 took p before x@1 released it\n",
+      stderr: "one: 2 new events, 0 already ingested\n"
+        + "ring-audit: two:2: expected submit, complete or release after the event number\n",
+    }
+  })
+}
+
+test "with --finished, last newlines make no difference, however often files are ingested" (
+  seed: u32,
+  split: u8,
+  endings: [(Bool, Bool); 3],
+) with scenarios {
+  steps = model.random_steps(seed, 20)
+  middle = Int(split) % (steps.size + 1)
+  one = model.lines(steps, 0, middle)
+  two = model.lines(steps, middle, steps.size)
+  with_tool(() => {
+    for run, (is_one_whole, is_two_whole) in endings {
+      write_file("one", if is_one_whole { one } else { one.trim_end() })
+      write_file("two", if is_two_whole { two } else { two.trim_end() })
+      result = run_command("ingest --finished db one two")
+      expect result.exit_code == 0
+      expect result.stdout == if run == 0 { model.findings(steps) } else { "" }
+      expect run_command("history db").stdout == model.history(steps)
+      expect run_command("status db").stdout == model.status(steps)
+    }
+  })
+}
+
 test "lines from a pipe are saved and audited as they arrive" with scenarios {
   with_tool(() => {
     process = start_command("ingest db -")
@@ -92,6 +155,18 @@ test "lines from a pipe are saved and audited as they arrive" with scenarios {
 
     process.signal(:kill)
     expect run_command("ingest db second").stderr.ends_with("1 new event, 2 already ingested\n")
+  })
+}
+
+test "with --finished, a pipe's line still waits for its newline or the pipe's end" with scenarios {
+  with_tool(() => {
+    process = start_command("ingest db - --finished")
+    process.type_text("1 submit 12\n2 submit 123 after=12\n3 complete 12")
+    wait(1s)
+    process.type_text("3")
+    process.close_input()
+    expect process.wait_for_exit(1s) == 0
+    expect process.stdout() == "3: early completion: 123@2 completed before 12@1\n"
   })
 }
 
