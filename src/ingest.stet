@@ -4,6 +4,7 @@ import ./audit
 import ./chunk { Refusal }
 import ./report
 import ./store { Store }
+import ./trace
 
 // How much of a file is saved by one sync.
 const chunk_size = 1 << 20
@@ -33,7 +34,7 @@ pub fn ingest(edit store: Store, take input: io.Reader, is_finished: Bool) -> Su
   }
 
   // The recorder may still be writing this line, and "complete 12" may become "complete 123".
-  summary.has_unfinished_line = not input.buffered().trim().is_empty()
+  summary.has_unfinished_line = not trace.is_blank_or_comment(input.buffered())
   summary
 }
 

@@ -31,6 +31,7 @@ const exit_ok: u8 = 0
 const exit_has_findings: u8 = 1
 const exit_failed: u8 = 2
 const exit_trace_refused: u8 = 3
+const exit_line_left: u8 = 4
 
 fn main() -> u8 {
   command = cli.read<Command>("ring-audit", reject_repeats: true) catch e { return cli.report(e) }
@@ -65,7 +66,7 @@ fn run(command: Command) -> u8 {
 }
 
 fn ingest_traces(folder: Path, traces: [cli.FileOrDash], is_finished: Bool) -> u8 {
-  var opened = store.open(folder)
+  var opened = store.open(folder), exit_code = exit_ok
   for trace in traces {
     name = trace.text()
     input = io.reader_or_stdin(trace.path())
@@ -77,11 +78,12 @@ fn ingest_traces(folder: Path, traces: [cli.FileOrDash], is_finished: Bool) -> u
     added = summary.new_events.with_noun("new event", "new events")
     io.print_error("{name}: {added}, {summary.repeated_events.with_commas()} already ingested")
     if summary.has_unfinished_line {
-      io.print_error("{name}: the last line has no newline yet, so it wasn't ingested")
+      io.print_error("{name}: {report.unfinished_line_message}")
+      exit_code = exit_line_left
     }
   }
 
-  exit_ok
+  exit_code
 }
 
 fn list_findings(history: History, filter: Filter) -> u8 {

@@ -56,16 +56,15 @@ test "a chunk that's ingested again adds nothing, under any name" with scenarios
   })
 }
 
+fn line_left(name: Str) -> Text {
+  "{name}: the last line has no newline yet, so it wasn't ingested (use --finished if it's whole)\n"
+}
+
 test "a half-written line waits until the file has grown" with scenarios {
   with_tool(() => {
     write_file("live", "1 submit 12\n2 submit 123 after=12\n3 complete 12")
-    stderr = """
-      live: 2 new events, 0 already ingested
-      live: the last line has no newline yet, so it wasn't ingested
-
-      """
-
-    expect run_command("ingest db live") == CommandResult { stderr }
+    stderr = "live: 2 new events, 0 already ingested\n" + line_left("live")
+    expect run_command("ingest db live") == CommandResult { exit_code: 4, stderr }
 
     write_file("live", "1 submit 12\n2 submit 123 after=12\n3 complete 123\n")
     expect run_command("ingest db live") == CommandResult {
@@ -75,10 +74,65 @@ test "a half-written line waits until the file has grown" with scenarios {
   })
 }
 
-test "blanks after the last newline aren't a half-written line" with scenarios {
+test "blanks or a comment after the last newline aren't a half-written line" with scenarios {
+  last_line = each(" \t", "\r", "#", " \t# naïve", "#2 complete a")
   with_tool(() => {
-    expect run_command("ingest db -", input: "1 submit a\r\n \t")
+    expect run_command("ingest db -", input: "1 submit a\r\n{last_line}")
       == CommandResult { stderr: "-: 1 new event, 0 already ingested\n" }
+  })
+}
+
+test "a finding on a last line with no newline can't pass for a clean trace" with scenarios {
+  trace = "1 submit w\n2 submit f after=w\n3 complete f"
+  with_tool(() => {
+    write_file("t", trace)
+    expect run_command("ingest db t") == CommandResult {
+      exit_code: 4,
+      stderr: "t: 2 new events, 0 already ingested\n" + line_left("t"),
+    }
+
+    expect run_command("ingest db t --finished") == CommandResult {
+      stdout: "3: early completion: f@2 completed before w@1\n",
+      stderr: "t: 1 new event, 2 already ingested\n",
+    }
+
+    expect run_command("ingest db t").exit_code == 4
+    expect run_command("ingest db -", input: trace + "\n4 complete w\n# the end")
+      == CommandResult { stderr: "-: 1 new event, 3 already ingested\n" }
+  })
+}
+
+test "files after a half-written line are still read, and 2 and 3 outrank 4" with scenarios {
+  with_tool(() => {
+    write_file("one", "1 submit x buffers=p\n2 comp")
+    write_file("two", "2 complete x\n3 submit y buffers=p\n")
+    expect run_command("ingest db one two") == CommandResult {
+      exit_code: 4,
+      stdout: "3: buffer reuse: y@3 took p before x@1 released it\n",
+      stderr: "one: 1 new event, 0 already ingested\n"
+        + line_left("one")
+        + "two: 2 new events, 0 already ingested\n",
+    }
+
+    expect run_command("ingest db one -", input: "5 complete y\n").exit_code == 3
+    expect run_command("ingest db one missing").exit_code == 2
+  })
+}
+
+test "wherever a file is cut, ingest exits with 0 only if it left no event out" with scenarios {
+  trace = first_part + "\n  # More.\n" + second_part
+  end = each(0..=trace.size)
+  begun = trace[..end].lines().count(line => line.get(0) is some('1'..='9'))
+  with_tool(() => {
+    write_file("cut", trace[..end])
+    exit_code = run_command("ingest db cut").exit_code
+    saved = match exit_code {
+      0 => begun
+      4 => begun - 1
+      else => panic("a cut file is never refused")
+    }
+
+    expect run_command("status db").stdout.starts_with("events: {saved}\n")
   })
 }
 

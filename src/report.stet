@@ -11,6 +11,9 @@ import ./query { Totals, UnknownName }
 import ./store { LostEvents }
 import ./trace { EventNumber }
 
+pub const unfinished_line_message =
+  "the last line has no newline yet, so it wasn't ingested (use --finished if it's whole)"
+
 pub fn print_findings(history: History, findings: [Finding]) {
   proved require every finding in findings { finding.resolves_in(history) }
 

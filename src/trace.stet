@@ -38,10 +38,15 @@ pub table SyntaxError | message: Str {
 const printable = ascii_set_where(c => c is ' '..='~' | '\t')
 const punctuation = ascii_set(",=")
 
+pub fn is_blank_or_comment(line: [u8]) -> Bool {
+  content = line.trim()
+  content.is_empty() or content.starts_with("#")
+}
+
 // Returns none for a blank line or a comment.
 pub fn parse_line(line: [u8]) -> Event? {
+  if is_blank_or_comment(line) { return none }
   content = line.trim()
-  if content.is_empty() or content.starts_with("#") { return none }
   if content.skip(0, printable) < content.size { fail SyntaxError.bad_character }
   text = content.utf8() else panic("ASCII is valid UTF-8")
 
