@@ -43,6 +43,9 @@ pub type History {
   pub readonly operations: Operations = IdMap.new(),
   pub readonly tags: Tags = NamedIdMap.new(),
   pub readonly buffers: Buffers = NamedIdMap.new(),
+
+  // The completions and release notices that more than one submission could have taken, in order.
+  pub readonly guessed_matches: List<EventNumber> = [],
 }
   // history_rules.stet defines these.
   claim ids_resolve(@operations, @tags, @buffers)
@@ -188,6 +191,9 @@ fn History.complete(edit self, tag: Id<Tag>) {
   prove entries_agree(@operations, @tags, @entries) and @operations.at(id).completed is none
   @operations.at(id).completed = number
   @entries.push(:completion(id))
+
+  // If another is still waiting, it could have taken this completion too.
+  if @oldest_incomplete(tag) is not none { @guessed_matches.push(number) }
 }
 
 fn History.release(edit self, tag: Id<Tag>) {
@@ -215,8 +221,12 @@ fn History.release(edit self, tag: Id<Tag>) {
   }
 
   id = @oldest_holder(tag) else return @entries.push(:unmatched_release(tag))
-  @operations.at(id).released = @next_number()
+  number = @next_number()
+  @operations.at(id).released = number
   @entries.push(:release(id))
+
+  // If another still holds buffers, it could have taken this notice too.
+  if @oldest_holder(tag) is not none { @guessed_matches.push(number) }
 }
 
 // Returns the newest operation with each tag.

@@ -57,6 +57,34 @@ test "a release notice that matches nothing isn't saved up for a later submissio
   expect releases("submit b after=a; release a; submit a buffers=x; release a") == [4]
 }
 
+fn guesses(events: Str) -> List<EventNumber> { history_of(events).guessed_matches }
+
+test "a completion is a guess if two or more submissions with its tag haven't completed" {
+  expect guesses("submit a; submit a; complete a; complete a; complete a") == [3]
+  expect guesses("submit a; submit a; submit a; complete a; complete a; complete a") == [4, 5]
+  expect guesses("submit a; complete a; submit a; complete a") == []
+  expect guesses("submit a; submit b; complete a") == []
+  expect guesses("submit a buffers=x; complete a; submit a buffers=y; complete a") == []
+}
+
+test "a release notice is a guess if two or more with its tag hold buffers, completed or not" {
+  expect guesses("submit a buffers=x; submit a buffers=y; release a; release a; release a") == [3]
+  expect guesses("submit a buffers=x; complete a; submit a buffers=y; release a") == [4]
+  expect guesses("submit a buffers=x; submit a; submit a buffers=y; release a") == [4]
+  expect guesses("submit a; submit a buffers=x,y; submit a; release a") == []
+  expect guesses("submit a buffers=x; release a; submit a buffers=x; release a") == []
+}
+
+test "a submission holds its buffers until its notice, even if another has taken them" {
+  expect guesses("submit a buffers=x; submit b buffers=x; submit a buffers=y; release a") == [4]
+}
+
+test "only a submission can make a match a guess" {
+  expect guesses("complete a; complete a; submit a; complete a") == []
+  expect guesses("submit b after=a; complete a; submit a; complete a") == []
+  expect guesses("submit b after=a; release a; submit a buffers=x; release a; complete a") == []
+}
+
 test "each use of a buffer is linked to the one before it" {
   history = history_of("submit a buffers=x; submit b buffers=y; submit c buffers=x,y,z")
   [a, b, c] = history.operations.ids() else panic("three operations were submitted")

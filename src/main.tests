@@ -383,6 +383,7 @@ test "events that match nothing are kept and counted" with scenarios {
       "buffers: 3",
       "buffers not free: 2",
       "findings: 2",
+      "guessed matches: 0",
     ]
   })
 }

@@ -168,8 +168,23 @@ pub fn status(steps: [Step]) -> Text {
     buffers: {last_uses.size}
     buffers not free: {last_uses.count(at => not is_released(steps, at))}
     findings: {findings(steps).count("\n")}
+    guessed matches: {guessed_matches(steps).size}
 
     """
+}
+
+// The steps that two or more submissions could have taken, each with its tag.
+fn guessed_matches(steps: [Step]) -> List<(Int, Tag)> {
+  var guessed = List<(Int, Tag)>()
+  for at, step in steps {
+    match step {
+      :complete(tag) => if incomplete(steps[..at], tag).size >= 2 { guessed.push((at, tag)) }
+      :release(tag) => if holders(steps[..at], tag).size >= 2 { guessed.push((at, tag)) }
+      :submit(_, _, _) => {}
+    }
+  }
+
+  guessed
 }
 
 pub fn mentions_tag(steps: [Step], tag: Tag) -> Bool {
@@ -201,20 +216,30 @@ fn is_released(steps: [Step], submitted: Int) -> Bool {
 // The submission that this step completes.
 fn completed_by(steps: [Step], at: Int) -> Int? {
   :complete(tag) = steps[at] else return none
+  incomplete(steps[..at], tag).first()
+}
+
+// The submissions with this tag that haven't completed, oldest first.
+fn incomplete(steps: [Step], tag: Tag) -> Deque<Int> {
   var waiting = Deque<Int>()
-  for i, step in steps[..at] {
+  for i, step in steps {
     if step is :submit(submitted, _, _) and submitted == tag { waiting.push_back(i) }
     if step == :complete(tag) { _ = waiting.pop_front() }
   }
 
-  waiting.pop_front()
+  waiting
 }
 
 // The submission that this step releases.
 fn released_by(steps: [Step], at: Int) -> Int? {
   :release(tag) = steps[at] else return none
+  holders(steps[..at], tag).first()
+}
+
+// The submissions with this tag that still hold buffers, oldest first.
+fn holders(steps: [Step], tag: Tag) -> Deque<Int> {
   var waiting = Deque<Int>()
-  for i, step in steps[..at] {
+  for i, step in steps {
     if step is :submit(submitted, _, buffers) and submitted == tag and not buffers.is_empty() {
       waiting.push_back(i)
     }
@@ -222,7 +247,7 @@ fn released_by(steps: [Step], at: Int) -> Int? {
     if step == :release(tag) { _ = waiting.pop_front() }
   }
 
-  waiting.pop_front()
+  waiting
 }
 
 // Where the operation begins that the submission at `declared` means by this tag. One begins with

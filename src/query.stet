@@ -25,6 +25,7 @@ pub data Totals {
   buffers: Size,
   held_buffers: Size,
   findings: Size,
+  guessed_matches: Size,
 }
 
 spec fn Filter.admits(self, history: History, finding: Finding) -> Bool {
@@ -126,6 +127,7 @@ pub fn totals(history: History) -> Totals {
     buffers: history.buffers.by_id.size(),
     held_buffers: history.buffers.by_id.ids().count(buffer => not history.is_free(buffer)),
     findings: audit.findings_from(history, 1).size,
+    guessed_matches: history.guessed_matches.size,
   }
 }
 

@@ -69,6 +69,7 @@ pub fn print_totals(totals: Totals) {
     buffers: {totals.buffers}
     buffers not free: {totals.held_buffers}
     findings: {totals.findings}
+    guessed matches: {totals.guessed_matches}
 
     """
 
