@@ -57,6 +57,7 @@ pub type History {
   claim uses_are_linked(@operations, @buffers, @entries.size + 1)
   claim predecessors_are_linked(@operations)
   claim lists_are_sorted(@operations, @tags, @buffers)
+  claim every event in @guessed_matches { event <= @entries.size }
 
 pub type Outcome = added | repeated
 
@@ -129,6 +130,15 @@ pub fn History.tag_of(self, id: Id<Operation>) -> Str {
   proved require @operations.has(id)
 
   @tags.name_of(@operations.at(id).tag)
+}
+
+pub fn History.tag_at(self, event: EventNumber) -> Str {
+  proved require event < @next_number()
+
+  match @entries[event - 1] {
+    :submission(id) | :completion(id) | :release(id) => @tag_of(id)
+    :unmatched_release(tag) => @tags.name_of(tag)
+  }
 }
 
 fn History.has_predecessors(self, predecessors: [Id<Operation>], names: [Str]) -> Bool {

@@ -7,7 +7,7 @@ import ./history { History }
 import ./ingest { RefusedLine }
 import ./query { Filter, UnknownName }
 import ./report
-import ./store { LostEvents }
+import ./store { LostEvents, Store }
 
 // Audits the recorded submissions and completions of an I/O ring.
 type Command =
@@ -66,7 +66,14 @@ fn run(command: Command) -> u8 {
 }
 
 fn ingest_traces(folder: Path, traces: [cli.FileOrDash], is_finished: Bool) -> u8 {
-  var opened = store.open(folder), exit_code = exit_ok
+  var opened = store.open(folder)
+  exit_code = add_traces(edit opened, traces, is_finished)
+  report.warn_of_guessed_matches(opened.history)
+  exit_code
+}
+
+fn add_traces(edit opened: Store, traces: [cli.FileOrDash], is_finished: Bool) -> u8 {
+  var exit_code = exit_ok
   for trace in traces {
     name = trace.text()
     input = io.reader_or_stdin(trace.path())
@@ -87,6 +94,9 @@ fn ingest_traces(folder: Path, traces: [cli.FileOrDash], is_finished: Bool) -> u
 }
 
 fn list_findings(history: History, filter: Filter) -> u8 {
+  // This comes first, since a closed pipe ends the program.
+  report.warn_of_guessed_matches(history)
+
   findings = query.findings(history, filter)
   report.print_findings(history, findings)
   if findings.is_empty() { exit_ok } else { exit_has_findings }

@@ -286,11 +286,12 @@ test "what's reported doesn't depend on how the input arrives" (
     exit_code = process.wait_for_exit(1s) else panic("the input has ended")
 
     expect process.stdout() == model.findings(steps)
+    warning = model.warning(steps)
     expect (exit_code, process.stderr())
       == if is_refused {
-        (3, "ring-audit: -:48: expected event 31, but found event 32\n")
+        (3, "ring-audit: -:48: expected event 31, but found event 32\n" + warning)
       } else {
-        (0, "-: 30 new events, 15 already ingested\n")
+        (0, "-: 30 new events, 15 already ingested\n" + warning)
       }
   })
 }
@@ -388,6 +389,82 @@ test "events that match nothing are kept and counted" with scenarios {
   })
 }
 
+// Events 4 and 8 could each have gone to either of the first two submissions of `a`.
+const pooled = """
+  1 submit a buffers=p
+  2 submit b after=a
+  3 submit a buffers=q
+  4 complete a
+  5 complete b
+  6 complete a
+  7 submit a
+  8 release a
+  9 release a
+  10 complete a
+
+  """
+
+const pooled_warning = "ring-audit: warning: 2 guessed matches, the first at event 4 (tag a)\n"
+
+test "guessed matches are counted once, and findings warns of them under any filter"
+    with scenarios {
+  with_tool(() => {
+    write_file("t", pooled)
+    summaries = "t: 10 new events, 0 already ingested\nt: 0 new events, 10 already ingested\n"
+    expect run_command("ingest db t t") == CommandResult { stderr: summaries + pooled_warning }
+
+    status = """
+      events: 10
+      submissions: 4
+      in flight: 0
+      unmatched completions: 0
+      unmatched releases: 0
+      buffers: 2
+      buffers not free: 0
+      findings: 0
+      guessed matches: 2
+
+      """
+
+    expect run_command("status db") == CommandResult { stdout: status }
+    for filter in ["", "--tag b", "--buffer q"] {
+      expect run_command("findings db {filter}") == CommandResult { stderr: pooled_warning }
+    }
+  })
+}
+
+test "ingest warns of the whole store's guessed matches as it ends with 0, 3 or 4" with scenarios {
+  with_tool(() => {
+    expect run_command("ingest db -", input: pooled).exit_code == 0
+
+    summary = "-: 0 new events, 0 already ingested\n"
+    expect run_command("ingest db -") == CommandResult { stderr: summary + pooled_warning }
+    expect run_command("ingest db -", input: "12 submit c\n") == CommandResult {
+      exit_code: 3,
+      stderr: "ring-audit: -:1: expected event 11, but found event 12\n" + pooled_warning,
+    }
+
+    expect run_command("ingest db -", input: "11 sub")
+      == CommandResult { exit_code: 4, stderr: summary + line_left("-") + pooled_warning }
+    expect run_command("ingest db missing") == failure(2, "missing: no such file or folder")
+  })
+}
+
+test "a finding that a dropped notice causes comes with a warning" with scenarios {
+  input = numbered(
+    "submit t buffers=p; complete t; submit t buffers=q; complete t; release t; submit u buffers=q"
+  )
+
+  with_tool(() => {
+    expect run_command("ingest db -", input: input).exit_code == 0
+    expect run_command("findings db") == CommandResult {
+      exit_code: 1,
+      stdout: "6: buffer reuse: u@6 took q before t@3 released it\n",
+      stderr: "ring-audit: warning: 1 guessed match, the first at event 5 (tag t)\n",
+    }
+  })
+}
+
 // Compares all that the queries print, and their exit codes, with the model's, under every filter.
 fn expect_models_answers(steps: [model.Step]) {
   expect run_command("status db") == CommandResult { stdout: model.status(steps) }
@@ -404,15 +481,19 @@ fn expect_filtered_answers(steps: [model.Step], tag: model.Tag?, buffer: model.B
     + (buffer.map(each => " --buffer {each.name}") else "")
   history = run_command("history db{filter}")
   findings = run_command("findings db{filter}")
+  warning = model.warning(steps)
 
   if tag is some(name) and not model.mentions_tag(steps, name) {
-    expect history == findings == failure(2, "the history has no tag named {name.name}")
+    expect history == failure(2, "the history has no tag named {name.name}")
+    expect findings == CommandResult { ..history, stderr: warning + history.stderr }
   } else if buffer is some(name) and model.last_use_of(steps, name) is none {
-    expect history == findings == failure(2, "the history has no buffer named {name.name}")
+    expect history == failure(2, "the history has no buffer named {name.name}")
+    expect findings == CommandResult { ..history, stderr: warning + history.stderr }
   } else {
     expect history == CommandResult { stdout: model.history(steps, tag, buffer) }
     stdout = model.findings(steps, tag, buffer)
-    expect findings == CommandResult { exit_code: if stdout.is_empty() { 0 } else { 1 }, stdout }
+    exit_code = if stdout.is_empty() { 0 } else { 1 }
+    expect findings == CommandResult { exit_code, stdout, stderr: warning }
   }
 }
 
@@ -439,7 +520,7 @@ test "overlapping chunks give the model's answers, under every filter" (
         "{added.with_noun("new event", "new events")}, {end - start - added} already ingested"
       stdout = model.findings(steps[..done + added])[model.findings(steps[..done]).size..]
       expect run_command("ingest db -", input: model.lines(steps, start, end))
-        == CommandResult { stdout, stderr: "-: {summary}\n" }
+        == CommandResult { stdout, stderr: "-: {summary}\n" + model.warning(steps[..done + added]) }
 
       done += added
       expect run_command("findings db").stdout == model.findings(steps[..done])

@@ -173,6 +173,15 @@ pub fn status(steps: [Step]) -> Text {
     """
 }
 
+// What `findings` and `ingest` should say of guessed matches, on standard error.
+pub fn warning(steps: [Step]) -> Text {
+  guessed = guessed_matches(steps)
+  (at, tag) = guessed.first() else return ""
+  ending = if guessed.size > 1 { "es" } else { "" }
+  "ring-audit: warning: {guessed.size} guessed match{ending}, "
+    + "the first at event {at + 1} (tag {tag.name})\n"
+}
+
 // The steps that two or more submissions could have taken, each with its tag.
 fn guessed_matches(steps: [Step]) -> List<(Int, Tag)> {
   var guessed = List<(Int, Tag)>()

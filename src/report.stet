@@ -76,6 +76,14 @@ pub fn print_totals(totals: Totals) {
   io.with_stdout(add => add(text))
 }
 
+pub fn warn_of_guessed_matches(history: History) {
+  first = history.guessed_matches.first() else return
+  count = history.guessed_matches.size
+  matches = if count == 1 { "1 guessed match" } else { "{count} guessed matches" }
+  tag = history.tag_at(first)
+  io.print_error("ring-audit: warning: {matches}, the first at event {first} (tag {tag})")
+}
+
 pub fn refusal_message(refusal: Refusal) -> Text {
   match refusal {
     :malformed(problem) => problem.message
