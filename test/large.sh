@@ -1,6 +1,6 @@
 #!/bin/sh
 # Runs the built program, $PROGRAM, on a long trace, kills it partway and resumes it. It also tries
-# a line that's longer than a chunk. It runs in an empty folder.
+# a line that's longer than a chunk, and many operations with one tag. It runs in an empty folder.
 set -eu
 
 # This is modest, because a development build checks all of an IdMap at each addition to it.
@@ -88,6 +88,29 @@ awk -v sends="$sends" 'BEGIN {
   print "\n2 complete journal-write-7\n3 complete barrier"
 }' | "$PROGRAM" ingest wide - > /dev/null
 expect_same "$(count wide findings)" $((sends - 1))
+
+# All the operations have one tag and are in flight at once, and only the first and the last hold
+# buffers. So every completion but the last is a guess, and so is the first notice. The other
+# notices would take very long if each searched the tag's operations. The last line has no newline.
+pooled=$((sends / 5))
+awk -v pooled="$pooled" 'BEGIN {
+  printf "%d submit pool buffers=first", ++n
+  for (i = 2; i < pooled; i++) printf "\n%d submit pool", ++n
+  printf "\n%d submit pool buffers=last", ++n
+  for (i = 0; i < pooled; i++) {
+    printf "\n%d complete pool", ++n
+    printf "\n%d release pool", ++n
+  }
+}' > pool
+warning="ring-audit: warning: $pooled guessed matches, the first at event $((pooled + 1)) (tag pool)"
+code=0
+"$PROGRAM" ingest one-tag pool 2> message || code=$?
+expect_same "$code" 4
+expect_same "$(tail -n 1 message)" "$warning"
+"$PROGRAM" ingest --finished one-tag pool 2> /dev/null
+expect_same "$(count one-tag events)" $((3 * pooled))
+expect_same "$(count one-tag 'guessed matches')" "$pooled"
+expect_same "$("$PROGRAM" findings one-tag 2>&1)" "$warning"
 
 # Output that can't be written is a failure like any other.
 if [ -w /dev/full ]; then
