@@ -78,6 +78,11 @@ pub fn History.record(edit self, event: Event) -> Outcome {
     if (old self).has_event(earlier) { @has_event(earlier) }
   }
 
+  // A new event is counted as a guess exactly when two different submissions could have taken it.
+  spec is_guess = succeeds and not was_known and (old self).has_two_takers(event)
+  claim @guessed_matches
+    == if is_guess { old @guessed_matches + [event.number] } else { old @guessed_matches }
+
   if event.number > @next_number() { fail OutOfSequence.gap(@next_number(), event.number) }
   if event.number < @next_number() {
     if not @has_event(event) { fail OutOfSequence.conflict(event.number) }
@@ -162,6 +167,8 @@ fn History.submit(edit self, tag: Id<Tag>, submission: Submission) {
     and @has_predecessors(@operations.at(id).predecessors, submission.predecessors)
     and has_buffers(@buffers, @operations.at(id).buffer_uses, submission.buffers)
 
+  claim @guessed_matches == old @guessed_matches
+
   // These are found first, so that an operation can depend on the last one that had its own tag.
   predecessors = @predecessors_named(submission.predecessors)
   number = @next_number()
@@ -193,6 +200,13 @@ fn History.complete(edit self, tag: Id<Tag>) {
         and oldest <= number
     }
   }
+
+  claim @guessed_matches
+    == if has_two_in_flight(old @operations, tag) {
+      old @guessed_matches + [@entries.size]
+    } else {
+      old @guessed_matches
+    }
 
   number = @next_number()
   id = @oldest_incomplete(tag) else add_operation(edit @operations, edit @tags, tag)
@@ -230,6 +244,13 @@ fn History.release(edit self, tag: Id<Tag>) {
     }
   }
 
+  claim @guessed_matches
+    == if has_two_holders(old @operations, tag) {
+      old @guessed_matches + [@entries.size]
+    } else {
+      old @guessed_matches
+    }
+
   id = @oldest_holder(tag) else return @entries.push(:unmatched_release(tag))
   number = @next_number()
   @operations.at(id).released = number
@@ -245,6 +266,7 @@ fn History.predecessors_named(edit self, names: [Str]) -> List<Id<Operation>> {
   claim @has_predecessors(result, names)
   claim every found in result { @is_newest(found) }
   claim @extends(old self) and @entries == old @entries
+  claim @guessed_matches == old @guessed_matches
 
   var predecessors = List<Id<Operation>>()
   for at, name in names {

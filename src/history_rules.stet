@@ -99,6 +99,45 @@ spec fn nothing_waiting_is_passed(operations: Operations, tags: Tags) -> Bool {
   }
 }
 
+// True if two or more submissions could take this event.
+spec fn History.has_two_takers(self, event: Event) -> Bool {
+  tag = @tags.find(event.tag) else return false
+  match event.action {
+    :submit(_) => false
+    :complete => has_two_in_flight(@operations, tag)
+    :release => has_two_holders(@operations, tag)
+  }
+}
+
+spec fn has_two_in_flight(operations: Operations, tag: Id<Tag>) -> Bool {
+  any one: Id<Operation> {
+    is_in_flight(operations, one, tag)
+      and any other: Id<Operation> { other != one and is_in_flight(operations, other, tag) }
+  }
+}
+
+spec fn is_in_flight(operations: Operations, id: Id<Operation>, tag: Id<Tag>) -> Bool {
+  operations.get(id) is some(operation)
+    and operation.tag == tag
+    and operation.submitted is not none
+    and operation.completed is none
+}
+
+spec fn has_two_holders(operations: Operations, tag: Id<Tag>) -> Bool {
+  any one: Id<Operation> {
+    is_holder(operations, one, tag)
+      and any other: Id<Operation> { other != one and is_holder(operations, other, tag) }
+  }
+}
+
+spec fn is_holder(operations: Operations, id: Id<Operation>, tag: Id<Tag>) -> Bool {
+  operations.get(id) is some(operation)
+    and operation.tag == tag
+    and operation.submitted is not none
+    and operation.buffer_uses.size > 0
+    and operation.released is none
+}
+
 // An operation starts with its submission, or with a completion that matched none.
 pub spec fn Operation.start(self) -> EventNumber? { @submitted else @completed }
 
