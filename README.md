@@ -21,14 +21,16 @@ A finding begins with the number of the event that caused it. `flush@2` is the o
 ## Commands
 | Command | What it does |
 |-|-|
-| `ingest STORE TRACE...` | Adds trace files, in order, to the folder STORE, which it creates if need be. Prints the new findings, and a summary on standard error. `-` is standard input |
+| `ingest STORE TRACE... [--finished]` | Adds trace files, in order, to the folder STORE, which it creates if need be. Prints the new findings, and a summary on standard error. `-` is standard input |
 | `findings STORE [--tag TAG] [--buffer NAME]` | Lists the findings. A tag matches either of a finding's two operations |
 | `history STORE [--tag TAG] [--buffer NAME]` | Lists the operations, with their predecessors and buffers |
-| `status STORE` | Counts the events, the operations in flight, the events that matched nothing and so on |
+| `status STORE` | Counts the events, the operations in flight, the events that matched nothing, the guessed matches and so on |
 
 The exit code is 1 if `findings` listed any, 3 if a line of a trace was refused, and 2 for any other
-failure, such as a tag or a buffer that the history doesn't have. Otherwise it's 0. A closed output
-pipe, as with `| head`, ends any command with 141, even an `ingest` that hasn't finished.
+failure, such as a tag or a buffer that the history doesn't have. Failing those, it's 4 if `ingest`
+left a last line that has no newline. Otherwise it's 0, so after an `ingest` that exits with 0, every
+event in its inputs is in the store. A closed output pipe, as with `| head`, ends any command with
+141, even an `ingest` that hasn't finished.
 
 Events that the store already has are skipped. So after a crash, or when a file has grown, just run
 the same `ingest` again. It prints only the findings of new events, and `findings` has them all. To
@@ -53,7 +55,26 @@ Each line is an event, a comment that begins with `#`, or blank.
   waits for one. `after` means the newest, or if there's none yet, the first to come.
 - Ingestion stops at a malformed line, a gap in the numbers, or an event that differs from the one
   that the store has under its number. The events before that line are kept.
-- A last line with no newline may be half written, so it's left for a later run.
+- A last line with no newline may be half written, so it's left for a later run, unless it's blank
+  or a comment. `ingest` warns, reads any later files, and exits with 4.
+- `--finished` says that none of the inputs will grow, standard input included. The last line of each
+  is then added, skipped or refused as if it had its newline. Don't give it for a trace that was cut
+  off, where `complete 12` may be the start of `complete 123`.
+
+## Guessed matches
+A completion is a *guessed match* if two or more submissions with its tag haven't completed. A
+release notice is one if two or more still hold buffers, whether or not they've completed. It goes to
+the oldest, and a wrong guess can hide a finding or cause one. With pooled tags, one dropped notice
+can cause thousands.
+
+`status` counts them. If the store has any, `findings` warns on standard error under any filter, and
+so does `ingest` as it ends with 0, 3 or 4. The warning changes no exit code.
+
+    ring-audit: warning: 2 guessed matches, the first at event 4 (tag a)
+
+An `after` that was meant for a later operation with a reused tag can't be told from the input. It's
+taken to mean the earlier one, and is **not** counted or warned of. A new tag for each operation
+rules out both kinds of guess.
 
 ## Size and speed
 The store is a log of the ingested lines, with a count of them that shows if the log has been cut
@@ -75,13 +96,15 @@ These are proved of the history in memory, for every sequence of parsed events:
 - A buffer that has been used is free only after a release notice for its latest use, and a
   submission is reported exactly when it takes a buffer that isn't. No operation has a buffer taken
   from it before its release without a finding that names it.
+- A new event is recorded as a guessed match exactly when two or more submissions could have taken
+  it, as defined above. An event that's repeated or refused records none.
 - Each finding holds both of its operations, and a query by tag or buffer selects exactly the
   findings that involve it. They're in order of event, and then of the predecessor's or the
   buffer's name, and none is listed twice.
 - Every id that links events, operations, tags and buffers resolves.
 
 When a tag is used again, these rules may pick another operation than the recorder meant, which can
-hide a finding or cause one. NOTES.md has examples. A new tag for each operation rules that out.
+hide a finding or cause one. NOTES.md has examples.
 
 These are proved of each chunk of lines, taking the parser's reading of a line as given:
 - A chunk is accepted if its new events are the next ones, in order, and its other lines are blank,
@@ -89,6 +112,8 @@ These are proved of each chunk of lines, taking the parser's reading of a line a
   conflicts, and its counts of lines and of repeated events are right.
 - Once a chunk has been accepted, its events stay in the history, and applying it again changes
   nothing and yields nothing to save.
+- A chunk is accepted without its last newline exactly when it's accepted with it, and then gives the
+  very same history.
 - The lines kept for saving are those of the events that were added, each once and in order.
   Replaying them on the earlier history gives the very same history, even if the chunk was refused
   partway.
@@ -98,11 +123,14 @@ These are proved of each chunk of lines, taking the parser's reading of a line a
 The rest is only tested:
 - **Parsing,** on examples, on generated submissions and on every byte in a name. All that's proved
   is that a submission's names come out sorted, with no repeats.
-- **What the commands print,** and which operations `history` lists and `status` counts. The output
-  and exit codes of all four commands are compared with a plain model's on generated traces, under
-  every filter.
+- **What the commands print,** and which operations `history` lists and `status` counts. The output,
+  the warning of guessed matches and the exit codes of all four commands are compared with a plain
+  model's on generated traces, under every filter.
 - **Cutting an input into chunks,** and adding up their line numbers and counts. The tests use files
   of several chunks, and pipes whose data arrives in random pieces.
+- **An input's last line:** that `--finished` takes it, and that `ingest` otherwise exits with 0 only
+  if it left no event out. The tests cut a trace at every byte, and ingest generated files again and
+  again, with and without their last newlines.
 - **Recovery.** The tests try a kill, a power loss and a failing disk at each file operation of an
   ingestion, two commands at once, and queries beside an ingestion that resumes. test/large.sh kills
   and resumes the built program, and slow/huge.sh does that with 15 million events.
