@@ -23,7 +23,8 @@ None.
 ## Other rules
 - The trace format is the one in README.md. Its events are numbered from 1, because nothing else
   tells a chunk that is ingested twice from a program that did the same thing twice.
-- A store holds one trace, so a recorder that restarts must go on numbering, or be given a new store.
+- A store holds one trace, so a recorder that restarts must go on numbering, or be given a new
+  store.
 - A tag may be used again, even while it's in use. Completions and release notices go to the oldest
   operation that waits for one, and a dependency means the newest operation with that tag. That may
   not be what the recorder meant:
@@ -66,8 +67,8 @@ None.
   `history` and `status` then refuse the store, and say which events are lost. `ingest` doesn't
   refuse it, and takes the trace again from the first that's lost. To query what's left, remove
   `event-count`.
-- A store with no `event-count` is accepted, since a power loss or an older version can leave a whole
-  store without one.
+- A store with no `event-count` is accepted, since a power loss or an older version can leave a
+  whole store without one.
 - A lost end is **not** noticed if `event-count` is missing, is damaged, or counts no more events
   than are left. The store then reads as a shorter trace, with no warning. So check a copy by its
   `status`, since one that was interrupted may not have reached that file. The count can also lag

@@ -28,9 +28,9 @@ A finding begins with the number of the event that caused it. `flush@2` is the o
 
 The exit code is 1 if `findings` listed any, 3 if a line of a trace was refused, and 2 for any other
 failure, such as a tag or a buffer that the history doesn't have. Failing those, it's 4 if `ingest`
-left a last line that has no newline. Otherwise it's 0, so after an `ingest` that exits with 0, every
-event in its inputs is in the store. A closed output pipe, as with `| head`, ends any command with
-141, even an `ingest` that hasn't finished.
+left a last line that has no newline. Otherwise it's 0, so after an `ingest` that exits with 0,
+every event in its inputs is in the store. A closed output pipe, as with `| head`, ends any command
+with 141, even an `ingest` that hasn't finished.
 
 Events that the store already has are skipped. So after a crash, or when a file has grown, just run
 the same `ingest` again. It prints only the findings of new events, and `findings` has them all. To
@@ -57,15 +57,15 @@ Each line is an event, a comment that begins with `#`, or blank.
   that the store has under its number. The events before that line are kept.
 - A last line with no newline may be half written, so it's left for a later run, unless it's blank
   or a comment. `ingest` warns, reads any later files, and exits with 4.
-- `--finished` says that none of the inputs will grow, standard input included. The last line of each
-  is then added, skipped or refused as if it had its newline. Don't give it for a trace that was cut
-  off, where `complete 12` may be the start of `complete 123`.
+- `--finished` says that none of the inputs will grow, standard input included. The last line of
+  each is then added, skipped or refused as if it had its newline. Don't give it for a trace that
+  was cut off, where `complete 12` may be the start of `complete 123`.
 
 ## Guessed matches
 A completion is a *guessed match* if two or more submissions with its tag haven't completed. A
-release notice is one if two or more still hold buffers, whether or not they've completed. It goes to
-the oldest, and a wrong guess can hide a finding or cause one. With pooled tags, one dropped notice
-can cause thousands.
+release notice is one if two or more still hold buffers, whether or not they've completed. It goes
+to the oldest, and a wrong guess can hide a finding or cause one. With pooled tags, one dropped
+notice can cause thousands.
 
 `status` counts them. If the store has any, `findings` warns on standard error under any filter, and
 so does `ingest` as it ends with 0, 3 or 4. The warning changes no exit code.
@@ -112,8 +112,8 @@ These are proved of each chunk of lines, taking the parser's reading of a line a
   conflicts, and its counts of lines and of repeated events are right.
 - Once a chunk has been accepted, its events stay in the history, and applying it again changes
   nothing and yields nothing to save.
-- A chunk is accepted without its last newline exactly when it's accepted with it, and then gives the
-  very same history.
+- A chunk is accepted without its last newline exactly when it's accepted with it, and then gives
+  the very same history.
 - The lines kept for saving are those of the events that were added, each once and in order.
   Replaying them on the earlier history gives the very same history, even if the chunk was refused
   partway.
@@ -128,9 +128,9 @@ The rest is only tested:
   model's on generated traces, under every filter.
 - **Cutting an input into chunks,** and adding up their line numbers and counts. The tests use files
   of several chunks, and pipes whose data arrives in random pieces.
-- **An input's last line:** that `--finished` takes it, and that `ingest` otherwise exits with 0 only
-  if it left no event out. The tests cut a trace at every byte, and ingest generated files again and
-  again, with and without their last newlines.
+- **An input's last line:** that `--finished` takes it, and that `ingest` otherwise exits with 0
+  only if it left no event out. The tests cut a trace at every byte, and ingest generated files
+  again and again, with and without their last newlines.
 - **Recovery.** The tests try a kill, a power loss and a failing disk at each file operation of an
   ingestion, two commands at once, and queries beside an ingestion that resumes. test/large.sh kills
   and resumes the built program, and slow/huge.sh does that with 15 million events.
