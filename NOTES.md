@@ -4,10 +4,10 @@
 None.
 
 ## Rules that must always hold
-1. A completion is matched to at most one submission, which has its tag, and no submission is
-   completed twice.
-2. An operation is reported as early exactly when one of its declared predecessors has no earlier
-   completion.
+1. A completion is matched to at most one submission, which has its tag, and never to one that has
+   ended. A submission ends with its first completion that has no `more`.
+2. An operation is reported as early exactly when one of its declared predecessors has no completion
+   before the operation's first, whatever their results.
 3. A buffer is free only after a release notice for its latest use, and each submission of a buffer
    that isn't free is reported.
 4. A finding always names both operations involved.
@@ -19,6 +19,9 @@ None.
    it's ingested.
 9. An event is counted as a guessed match exactly when more than one submission could have taken
    it, however the trace was split or repeated.
+10. An ignored failure is reported exactly when an operation's first completion succeeded and a
+    declared predecessor's first completion had already failed, and it names both.
+11. Results and `more` give the same answers however the trace was split, repeated or resumed.
 
 ## Other rules
 - The trace format is the one in README.md. Its events are numbered from 1, because nothing else
@@ -35,28 +38,35 @@ None.
   - `after` names an operation that's still to come. In
     `submit b after=a; submit a; complete b; complete a`, `b` is reported. If those four repeat,
     the second `b` isn't, since its `after` means the first `a`. This isn't counted as a guess.
-- A completion is a guessed match if two or more submissions with its tag haven't completed. A
-  release notice is one if two or more still hold buffers, whether or not they've completed.
+- A completion is a guessed match if two or more submissions with its tag haven't ended. A release
+  notice is one if two or more still hold buffers, whether or not they've ended.
 - `status` counts the guessed matches. If the store has any, `findings` warns once, and so does an
   `ingest` that ends with 0, 3 or 4. The warning changes no exit code and no standard output.
 - `findings` gives that warning before anything else, so it comes under any filter, even an unknown
   name, and when the output is cut short. Its count is in plain digits, as in `status`.
 - Every buffer is a zero-copy buffer, which only a release notice frees. A recorder leaves other
-  buffers out, or writes the notice itself when the operation completes.
+  buffers out, or writes the notice itself when the operation completes. No result frees a buffer,
+  not even a failure.
 - A completion or a release notice that matches nothing isn't a finding, since a finding names two
-  operations. It's kept in the history and counted.
+  operations. It's kept in the history and counted. Even with `more`, such a completion's operation
+  isn't in flight and takes no second completion, though `history` shows the `more`.
+- A result is a number, so `-005` repeats `-5`, and `-0` is 0 and succeeded. `+5` is malformed.
+- Only first completions bring findings. So a predecessor that succeeds at first and fails later
+  gives none, and shows only in `history --failed` and in `status`.
 - With `--finished`, an input's last line is treated as if it had its newline. Otherwise a last line
   with no newline is left, later files are still read, and `ingest` warns and exits with 4, unless
   it exits with 2 or 3. That's so even if the store has the line's event, but not if the line is
   blank or a comment.
 - An operation's predecessors and buffers are sorted by name, and a name given twice counts once.
-- An operation with several incomplete predecessors has a finding for each.
-- Findings are listed once each, by event, and one event's by the predecessor's or buffer's name.
+- An operation has a finding for each predecessor that's incomplete, or whose failure it ignored.
+- Findings are listed once each, by event, and one event's by the predecessor's or buffer's name,
+  whatever their kind.
 - Only declared predecessors count, and not theirs in turn. A predecessor's completion counts even
   if it matched no submission.
 - A release notice may come before its operation's completion.
 - `history` lists operations in the order they were first mentioned, or with `--buffer`, submitted.
-- With both `--tag` and `--buffer`, a result has to match both. Giving either twice is refused.
+- What's listed has to match all of `--tag`, `--buffer` and `--failed` that are given. A second
+  `--tag` or `--buffer` is refused, and so is `--failed` in any command but `history`.
 - A query beside an `ingest` answers for the trace up to the end of some chunk. If an `ingest` moves
   the log as it starts, the query reads it again, and gives up with 2 only after 20 tries.
 - A store whose log is damaged is refused by every command, and the trace has to go in a new one.
