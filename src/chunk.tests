@@ -42,6 +42,19 @@ test "an event that differs in any part from the recorded one is refused" {
     == Applied { refusal: :out_of_sequence(:conflict(number)) }
 }
 
+test "a repeated completion has to have the same fields, however they're written" {
+  fields = ["", "result=0", "result=5", "result=-5"]
+  stored = each(fields)
+  again = each(fields)
+  var history = history_of("submit a; complete a {stored}; complete a")
+  expect apply(edit history, "2 complete a {again.replace("5", "005")}\n")
+    == if again == stored {
+      Applied { accepted_lines: 1, repeated_events: 1 }
+    } else {
+      Applied { refusal: :out_of_sequence(:conflict(2)) }
+    }
+}
+
 test "a malformed line stops the chunk" {
   var history = History.new()
   expect apply(edit history, "\n1 submit\n1 submit a\n")

@@ -4,7 +4,7 @@ must only panic explicitly
 part history_rules
 
 import idmap { Id, IdMap, NamedIdMap }
-import ./trace { Event, EventNumber, Submission }
+import ./trace { Completion, Event, EventNumber, Submission }
 
 // An operation enters the history when it's first mentioned. So it has no submission if it has only
 // been named as a predecessor, or if its completion matched none.
@@ -46,6 +46,10 @@ pub type History {
 
   // The completions and release notices that more than one submission could have taken, in order.
   pub readonly guessed_matches: List<EventNumber> = [],
+
+  // What each completion said, at the same position as its entry. It stops at the last that said
+  // anything, so that a trace of bare completions takes no memory here.
+  pub readonly completions: List<Completion> = [],
 }
   // history_rules.stet defines these.
   claim ids_resolve(@operations, @tags, @buffers)
@@ -58,6 +62,7 @@ pub type History {
   claim predecessors_are_linked(@operations)
   claim lists_are_sorted(@operations, @tags, @buffers)
   claim every event in @guessed_matches { event <= @entries.size }
+  claim @completions.size <= @entries.size
 
 pub type Outcome = added | repeated
 
@@ -92,7 +97,7 @@ pub fn History.record(edit self, event: Event) -> Outcome {
   tag = @intern_tag(event.tag)
   match event.action {
     :submit(submission) => @submit(tag, submission)
-    :complete => @complete(tag)
+    :complete(completion) => @complete(tag, completion)
     :release => @release(tag)
   }
 
@@ -113,7 +118,9 @@ pub fn History.has_event(self, event: Event) -> Bool {
     (:submit(submission), :submission(id)) => @tag_of(id) == event.tag
       and @has_predecessors(@operations.at(id).predecessors, submission.predecessors)
       and has_buffers(@buffers, @operations.at(id).buffer_uses, submission.buffers)
-    (:complete, :completion(id)) | (:release, :release(id)) => @tag_of(id) == event.tag
+    (:complete(completion), :completion(id)) =>
+      @tag_of(id) == event.tag and @completion_at(event.number) == completion
+    (:release, :release(id)) => @tag_of(id) == event.tag
     (:release, :unmatched_release(tag)) => @tags.name_of(tag) == event.tag
     else => false
   }
@@ -144,6 +151,11 @@ pub fn History.tag_at(self, event: EventNumber) -> Str {
     :submission(id) | :completion(id) | :release(id) => @tag_of(id)
     :unmatched_release(tag) => @tags.name_of(tag)
   }
+}
+
+// An event that isn't a completion reads as one with no fields.
+pub fn History.completion_at(self, event: EventNumber) -> Completion {
+  @completions.get(event - 1) else Completion {}
 }
 
 fn History.has_predecessors(self, predecessors: [Id<Operation>], names: [Str]) -> Bool {
@@ -183,11 +195,12 @@ fn History.submit(edit self, tag: Id<Tag>, submission: Submission) {
   @entries.push(:submission(id))
 }
 
-fn History.complete(edit self, tag: Id<Tag>) {
+fn History.complete(edit self, tag: Id<Tag>, completion: Completion) {
   proved require @tags.has(tag)
 
   claim @extends(old self) and @entries.size == old @entries.size + 1
   claim @entries.last() is some(:completion(id)) and @operations.at(id).tag == tag
+  claim @completion_at(@entries.size) == completion
 
   // If any submissions with this tag are waiting, the completion goes to the oldest.
   claim every id: Id<Operation> {
@@ -215,6 +228,10 @@ fn History.complete(edit self, tag: Id<Tag>) {
   prove entries_agree(@operations, @tags, @entries) and @operations.at(id).completed is none
   @operations.at(id).completed = number
   @entries.push(:completion(id))
+  if completion != Completion {} {
+    @completions.grow_to(number - 1, Completion {})
+    @completions.push(completion)
+  }
 
   // If another is still waiting, it could have taken this completion too.
   if @oldest_incomplete(tag) is not none { @guessed_matches.push(number) }

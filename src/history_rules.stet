@@ -104,7 +104,7 @@ spec fn History.has_two_takers(self, event: Event) -> Bool {
   tag = @tags.find(event.tag) else return false
   match event.action {
     :submit(_) => false
-    :complete => has_two_in_flight(@operations, tag)
+    :complete(_) => has_two_in_flight(@operations, tag)
     :release => has_two_holders(@operations, tag)
   }
 }
@@ -251,6 +251,9 @@ spec fn users(buffers: Buffers, buffer: Id<Buffer>) -> [Id<Operation>] {
 spec fn History.extends(self, earlier: History) -> Bool {
   @entries.size >= earlier.entries.size
     and (every at, entry in earlier.entries { @entries[at] == entry })
+    and (every event in 1..=earlier.entries.size {
+      @completion_at(event) == earlier.completion_at(event)
+    })
     and keeps_names(earlier.tags, @tags)
     and keeps_names(earlier.buffers, @buffers)
     and every id: Id<Operation> {

@@ -5,7 +5,13 @@ import random
 // There are few names, so that steps often share one.
 pub type Tag = a | b | c
 pub type Buffer = x | y
-pub type Step = submit(Tag, after: List<Tag>, buffers: List<Buffer>) | complete(Tag) | release(Tag)
+
+pub type Step =
+  | submit(Tag, after: List<Tag>, buffers: List<Buffer>)
+  | complete(Tag, result: i32?)
+  | release(Tag)
+
+const results: List<i32?> = [none, none, 0, 512, -1, -105]
 
 pub fn random_steps(seed: u32, count: Size) -> List<Step> {
   var rng = random.new(seed), steps = List<Step>()
@@ -17,7 +23,7 @@ pub fn random_steps(seed: u32, count: Size) -> List<Step> {
         Tag.all.filter(_ => rng.below(3) == 0),
         Buffer.all.filter(_ => rng.below(2) == 0),
       )
-      1 => :complete(tag)
+      1 => :complete(tag, results[rng.below(results.size)])
       else => :release(tag)
     })
   }
@@ -31,7 +37,10 @@ pub fn lines(steps: [Step], start: Int, end: Int) -> Text {
   for at in start..end {
     text.add("{at + 1} ")
     match steps[at] {
-      :complete(tag) => text.add("complete {tag.name}")
+      :complete(tag, result) => {
+        text.add("complete {tag.name}")
+        if result is some(number) { text.add(" result={number}") }
+      }
       :release(tag) => text.add("release {tag.name}")
       :submit(tag, after, buffers) => {
         text.add("submit {tag.name}")
@@ -50,7 +59,7 @@ pub fn lines(steps: [Step], start: Int, end: Int) -> Text {
 pub fn findings(steps: [Step], only_tag: Tag? = none, only_buffer: Buffer? = none) -> Text {
   var text = ""
   for at, step in steps {
-    if step is :complete(tag) and completed_by(steps, at) is some(submitted) {
+    if step is :complete(tag, _) and completed_by(steps, at) is some(submitted) {
       :submit(_, after, _) = steps[submitted] else panic("only a submission is completed")
       for other in Tag.all.filter(each => after.has(each)) {
         start = predecessor(steps, submitted, other)
@@ -100,7 +109,7 @@ pub fn history(steps: [Step], only_tag: Tag? = none, only_buffer: Buffer? = none
         for other in predecessors(steps, at) { operations.push_unique(other) }
         operations.push_unique(Operation { tag, start: at })
       }
-      :complete(tag) => if only_buffer is none and completed_by(steps, at) is none {
+      :complete(tag, _) => if only_buffer is none and completed_by(steps, at) is none {
         operations.push_unique(Operation { tag, start: at })
       }
       :release(_) => {}
@@ -121,7 +130,7 @@ fn label(steps: [Step], operation: Operation) -> Text {
 
 fn details(steps: [Step], operation: Operation) -> Text {
   start = operation.start else return ""
-  :submit(_, after, buffers) = steps[start] else return " completed={start + 1}"
+  :submit(_, after, buffers) = steps[start] else return completion_details(steps, start)
 
   var text = ""
   if not after.is_empty() {
@@ -133,14 +142,18 @@ fn details(steps: [Step], operation: Operation) -> Text {
     text.add(" buffers={names.join(",")}")
   }
 
-  for at in 0..steps.size {
-    if completed_by(steps, at) == start { text.add(" completed={at + 1}") }
-  }
-
+  text.add(completion_details(steps, start))
   for at in 0..steps.size {
     if released_by(steps, at) == start { text.add(" released={at + 1}") }
   }
 
+  text
+}
+
+fn completion_details(steps: [Step], start: Int) -> Text {
+  at = completions(steps, start).first() else return ""
+  var text = " completed={at + 1}"
+  if result_of(steps[at]) is some(result) { text.add(" results={result}") }
   text
 }
 
@@ -153,7 +166,7 @@ pub fn status(steps: [Step]) -> Text {
         submissions += 1
         if not is_completed(steps, at) { in_flight += 1 }
       }
-      :complete(_) => if completed_by(steps, at) is none { unmatched_completions += 1 }
+      :complete(_, _) => if completed_by(steps, at) is none { unmatched_completions += 1 }
       :release(_) => if released_by(steps, at) is none { unmatched_releases += 1 }
     }
   }
@@ -187,7 +200,7 @@ fn guessed_matches(steps: [Step]) -> List<(Int, Tag)> {
   var guessed = List<(Int, Tag)>()
   for at, step in steps {
     match step {
-      :complete(tag) => if incomplete(steps[..at], tag).size >= 2 { guessed.push((at, tag)) }
+      :complete(tag, _) => if incomplete(steps[..at], tag).size >= 2 { guessed.push((at, tag)) }
       :release(tag) => if holders(steps[..at], tag).size >= 2 { guessed.push((at, tag)) }
       :submit(_, _, _) => {}
     }
@@ -199,7 +212,7 @@ fn guessed_matches(steps: [Step]) -> List<(Int, Tag)> {
 pub fn mentions_tag(steps: [Step], tag: Tag) -> Bool {
   steps.any(step => match step {
     :submit(submitted, after, _) => submitted == tag or after.has(tag)
-    :complete(named) | :release(named) => named == tag
+    :complete(named, _) | :release(named) => named == tag
   })
 }
 
@@ -213,10 +226,22 @@ fn predecessors(steps: [Step], submitted: Int) -> List<Operation> {
   tags.map(tag => Operation { tag, start: predecessor(steps, submitted, tag) })
 }
 
-fn is_completed(steps: [Step], start: Int) -> Bool {
-  steps.get(start) is some(:complete(_))
-    or any at in 0..steps.size { completed_by(steps, at) == start }
+// The completions of the operation that begins at `start`.
+fn completions(steps: [Step], start: Int) -> List<Int> {
+  if steps.get(start) is some(:complete(_, _)) { return [start] }
+  var found = List<Int>()
+  for at in 0..steps.size {
+    if completed_by(steps, at) == start { found.push(at) }
+  }
+
+  found
 }
+
+fn result_of(step: Step) -> i32? {
+  if step is :complete(_, result) { result } else { none }
+}
+
+fn is_completed(steps: [Step], start: Int) -> Bool { not completions(steps, start).is_empty() }
 
 fn is_released(steps: [Step], submitted: Int) -> Bool {
   any at in 0..steps.size { released_by(steps, at) == submitted }
@@ -224,7 +249,7 @@ fn is_released(steps: [Step], submitted: Int) -> Bool {
 
 // The submission that this step completes.
 fn completed_by(steps: [Step], at: Int) -> Int? {
-  :complete(tag) = steps[at] else return none
+  :complete(tag, _) = steps[at] else return none
   incomplete(steps[..at], tag).first()
 }
 
@@ -233,7 +258,7 @@ fn incomplete(steps: [Step], tag: Tag) -> Deque<Int> {
   var waiting = Deque<Int>()
   for i, step in steps {
     if step is :submit(submitted, _, _) and submitted == tag { waiting.push_back(i) }
-    if step == :complete(tag) { _ = waiting.pop_front() }
+    if step is :complete(completed, _) and completed == tag { _ = waiting.pop_front() }
   }
 
   waiting
@@ -265,7 +290,9 @@ fn predecessor(steps: [Step], declared: Int, tag: Tag) -> Int? {
   var starts = List<Int>()
   for i, step in steps {
     if step is :submit(submitted, _, _) and submitted == tag { starts.push(i) }
-    if step == :complete(tag) and completed_by(steps, i) is none { starts.push(i) }
+    if step is :complete(completed, _) and completed == tag and completed_by(steps, i) is none {
+      starts.push(i)
+    }
   }
 
   starts.filter(start => start < declared).last() else starts.first()

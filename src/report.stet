@@ -54,7 +54,11 @@ fn operation_line(history: History, id: Id<Operation>) -> Text {
     line.add(" buffers={names.join(",")}")
   }
 
-  if operation.completed is some(number) { line.add(" completed={number}") }
+  if operation.completed is some(number) {
+    line.add(" completed={number}")
+    if history.completion_at(number).result is some(result) { line.add(" results={result}") }
+  }
+
   if operation.released is some(number) { line.add(" released={number}") }
   line + "\n"
 }

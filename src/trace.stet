@@ -2,7 +2,7 @@
 //
 //     1 submit send-a buffers=page-0
 //     2 submit flush after=send-a
-//     3 complete send-a
+//     3 complete send-a result=4096
 //     4 release send-a
 
 // An event's place in the whole trace, however that is split into files.
@@ -11,7 +11,10 @@ pub type EventNumber = Int where it >= 1
 // An event borrows its names from the line that it was read from.
 pub data Event { number: EventNumber, tag: Str, action: Action }
 
-pub type Action = submit(Submission) | complete | release
+pub type Action = submit(Submission) | complete(Completion) | release
+
+// What a completion says, besides its tag.
+pub data Completion { result: i32? = none }
 
 pub type Submission {
   pub readonly predecessors: List<Str> = [],
@@ -31,7 +34,9 @@ pub table SyntaxError | message: Str {
   bad_number          | "expected an event number, from 1 up"
   bad_action          | "expected submit, complete or release after the event number"
   bad_tag             | "expected a tag, with no comma or equals sign"
-  bad_field           | "only after= and buffers= may follow a tag, and only in a submission"
+  bad_field           | "only a submission takes after= and buffers=, and a completion result="
+  repeated_field      | "a completion may have each field only once"
+  bad_result          | "expected a result from -2147483648 to 2147483647"
   bad_list            | "expected names with commas between them, and no equals sign"
 }
 
@@ -54,7 +59,7 @@ pub fn parse_line(line: [u8]) -> Event? {
   number = parse_number(words.next()) else fail SyntaxError.bad_number
   var action: Action = match words.next() {
     some("submit") => :submit(Submission {})
-    some("complete") => :complete
+    some("complete") => :complete(Completion {})
     some("release") => :release
     else => fail SyntaxError.bad_action
   }
@@ -64,6 +69,11 @@ pub fn parse_line(line: [u8]) -> Event? {
 
   var predecessors = List<Str>(), buffers = List<Str>()
   while words.next() is some(field) {
+    if edit action is :complete(completion) {
+      add_field(edit completion, field)
+      continue
+    }
+
     if action is not :submit(_) { fail SyntaxError.bad_field }
     match field.cut('=') {
       ("after", some(list)) => add_names(edit predecessors, list)
@@ -85,6 +95,21 @@ pub fn parse_line(line: [u8]) -> Event? {
 fn parse_number(word: Str?) -> EventNumber? {
   digits = try word
   EventNumber.of(try digits.parse_digits(10))
+}
+
+fn add_field(edit completion: Completion, field: Str) {
+  match field.cut('=') {
+    ("result", some(number)) => {
+      if completion.result is not none { fail SyntaxError.repeated_field }
+      completion.result = parse_result(number) else fail SyntaxError.bad_result
+    }
+    else => fail SyntaxError.bad_field
+  }
+}
+
+fn parse_result(number: Str) -> i32? {
+  if number.starts_with("+") { return none }
+  i32.of(try number.to_int())
 }
 
 fn is_name(word: Str) -> Bool { not word.is_empty() and word.find_in(punctuation) is none }

@@ -3,7 +3,8 @@ test "each kind of event is read" {
   expect parse_line("3 submit c after=a,b buffers=0x7f00")
     == Event { number: 3, tag: "c", action: :submit(submission) }
   expect parse_line("1 submit a") == Event { number: 1, tag: "a", action: :submit(Submission {}) }
-  expect parse_line("4 complete c") == Event { number: 4, tag: "c", action: :complete }
+  expect parse_line("4 complete c")
+    == Event { number: 4, tag: "c", action: :complete(Completion {}) }
   expect parse_line("5 release c") == Event { number: 5, tag: "c", action: :release }
 }
 
@@ -29,6 +30,40 @@ test "a malformed line says what's wrong" {
   expect parse_line(each("1 submit", "1 submit after=a", "1 release a,b")) fails :bad_tag
   expect parse_line(each("1 submit a b", "1 submit a c=d", "1 complete a after=b")) fails :bad_field
   expect parse_line("1 submit a {each("after=", "after=b,", "buffers=x=y")}") fails :bad_list
+}
+
+fn completion_in(line: Str) -> Completion {
+  some(:complete(completion)) = parse_line(line)?.action else panic("the line is a completion")
+  completion
+}
+
+test "a result is read as a number" (result: i32, zeros: u8) {
+  sign = if result < 0 { "-" } else { "" }
+  line = "1 complete a result={sign}{"0".repeat(zeros)}{Int(result).abs()}"
+  expect completion_in(line) == Completion { result }
+}
+
+test "a result is decimal digits with an optional minus, and fits in 32 bits" {
+  expect completion_in("1 complete a result=-2147483648").result == -2147483648
+  expect completion_in("1 complete a result=2147483647").result == 2147483647
+  expect completion_in("1 complete a result=-0").result == 0
+
+  too_large = ["2147483648", "-2147483649", "4294967291", "18446744073709551616"]
+  misspelled = ["", "-", "+5", "--5", "-+5", "5-", "0x10", "1e3", "1.0", "1_000", "1,2", "=1", "?"]
+  for number in too_large {
+    expect parse_line("1 complete a result={number}") fails :bad_result
+  }
+
+  for number in misspelled {
+    expect parse_line("1 complete a result={number}") fails :bad_result
+  }
+}
+
+test "only a completion has a result, and only one" {
+  expect parse_line("1 {each("submit", "release")} a result=0") fails :bad_field
+  expect parse_line("1 complete a {each("result", "Result=0", "0")}") fails :bad_field
+  expect parse_line("1 complete result=0") fails :bad_tag
+  expect parse_line("1 complete a result=0 result={each(0, 1)}") fails :repeated_field
 }
 
 test "a name may hold any printable ASCII character but a space, a comma or an equals sign" {
