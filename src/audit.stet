@@ -1,4 +1,4 @@
-// The two checks. Findings aren't stored: they're worked out from the history, by comparing event
+// The three checks. Findings aren't stored: they're worked out from the history, by comparing event
 // numbers, so they can't be lost or doubled apart from it.
 must only panic explicitly
 
@@ -11,6 +11,7 @@ pub data Finding { event: EventNumber, operation: Id<Operation>, other: Id<Opera
 
 pub type Kind =
   | early_completion          // `other` is a predecessor that hadn't completed.
+  | ignored_failure(i32)      // `other` is a predecessor that had failed with this result.
   | buffer_reuse(Id<Buffer>)  // `other` is the buffer's last user, and hadn't been released.
 
 pub spec fn Finding.resolves_in(self, history: History) -> Bool {
@@ -19,7 +20,7 @@ pub spec fn Finding.resolves_in(self, history: History) -> Bool {
     and if @kind is :buffer_reuse(buffer) { history.buffers.has(buffer) }
 }
 
-// The spec's two rules, for the claims below.
+// The three rules, for the claims below.
 pub spec fn Finding.is_true_of(self, history: History) -> Bool {
   operation = history.operations.get(@operation) else return false
   other = history.operations.get(@other) else return false
@@ -27,6 +28,13 @@ pub spec fn Finding.is_true_of(self, history: History) -> Bool {
     :early_completion => operation.completed == @event
       and operation.predecessors.has(@other)
       and not (other.completed is some(number) and number < @event)
+    :ignored_failure(failure) => operation.completed == @event
+      and (history.completion_at(@event).result is some(success) and success >= 0)
+      and operation.predecessors.has(@other)
+      and other.completed is some(number)
+      and number < @event
+      and history.completion_at(number).result == failure
+      and failure < 0
     :buffer_reuse(buffer) => operation.submitted == @event
       and (any use in operation.buffer_uses { use.buffer == buffer })
       and is_last_user(history.operations, @other, buffer, @event)
@@ -40,10 +48,10 @@ pub spec fn Finding.comes_before(self, later: Finding, history: History) -> Bool
   if @event != later.event { return @event < later.event }
   if not @resolves_in(history) or not later.resolves_in(history) { return false }
   match (@kind, later.kind) {
-    (:early_completion, :early_completion) => history.tag_of(@other) < history.tag_of(later.other)
     (:buffer_reuse(first), :buffer_reuse(second)) =>
       history.buffers.name_of(first) < history.buffers.name_of(second)
-    else => false
+    (:buffer_reuse(_), _) | (_, :buffer_reuse(_)) => false
+    else => history.tag_of(@other) < history.tag_of(later.other)
   }
 }
 
@@ -156,12 +164,12 @@ fn findings_at(history: History, event: EventNumber) -> List<Finding> {
 
   match history.entries[event - 1] {
     :submission(id) => buffer_reuses(history, id, event)
-    :completion(id) => early_completions(history, id, event)
+    :completion(id) => dependency_findings(history, id, event)
     :release(_) | :unmatched_release(_) => []
   }
 }
 
-fn early_completions(
+fn dependency_findings(
   history: History,
   operation: Id<Operation>,
   event: EventNumber,
@@ -180,21 +188,32 @@ fn early_completions(
     invariant every found in findings {
       found.event == event
         and found.operation == operation
-        and found.kind is :early_completion
         and predecessors[..at].has(found.other)
+        and dependency_problem(history, found.other, event) == found.kind
     }
 
     invariant every done in predecessors[..at] {
-      is_before(history.operations.at(done).completed, event)
-        or findings.has(Finding { event, operation, other: done, kind: :early_completion })
+      if dependency_problem(history, done, event) is some(kind) {
+        findings.has(Finding { event, operation, other: done, kind })
+      }
     }
 
-    if not is_before(history.operations.at(other).completed, event) {
-      findings.push(Finding { event, operation, other, kind: :early_completion })
+    if dependency_problem(history, other, event) is some(kind) {
+      findings.push(Finding { event, operation, other, kind })
     }
   }
 
   findings
+}
+
+// What's wrong, if anything, with a first completion at this event that depends on `predecessor`.
+fn dependency_problem(history: History, predecessor: Id<Operation>, event: EventNumber) -> Kind? {
+  proved require history.operations.has(predecessor)
+
+  completed = history.operations.at(predecessor).completed else return :early_completion
+  if completed >= event { return :early_completion }
+  if not history.completion_at(event).has_succeeded() { return none }
+  :ignored_failure(try history.completion_at(completed).failure())
 }
 
 fn buffer_reuses(history: History, operation: Id<Operation>, event: EventNumber) -> List<Finding> {

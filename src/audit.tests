@@ -1,6 +1,6 @@
 import ./helpers { history_of }
 
-// Each finding as its event, the tags of its two operations, and its buffer if it has one.
+// Each finding as its event, the tags of its two operations, and any buffer or failed result.
 fn found(events: Str) -> List<Text> {
   history = history_of(events)
   findings_from(history, 1).map(finding => {
@@ -8,6 +8,7 @@ fn found(events: Str) -> List<Text> {
     other = history.tag_of(finding.other)
     match finding.kind {
       :early_completion => "{finding.event} {tag} {other}"
+      :ignored_failure(result) => "{finding.event} {tag} {other} {result}"
       :buffer_reuse(buffer) => "{finding.event} {tag} {other} {history.buffers.name_of(buffer)}"
     }
   })
@@ -37,6 +38,37 @@ test "a predecessor needs an earlier completion, whether or not it was submitted
 
 test "an older operation with the predecessor's tag doesn't stand in for it" {
   expect found("submit a; complete a; submit a; submit b after=a; complete b") == ["5 b a"]
+}
+
+test "only a success after a failure is an ignored failure" {
+  fields = ["", "result=-2147483648", "result=-1", "result=0", "result=1"]
+  a = each(0..5)
+  b = each(0..5)
+  expect found("submit a; submit b after=a; complete a {fields[a]}; complete b {fields[b]}")
+    == if a is 1 | 2 and b is 3 | 4 { ["4 b a {fields[a].trim_prefix("result=")}"] } else { [] }
+}
+
+test "a predecessor that fails only afterwards gives just an early completion, whatever its result" {
+  result = each("", "result=0", "result=-125")
+  expect found("submit a; submit b after=a; complete b {result}; complete a result=-5") == ["3 b a"]
+  expect found("submit a after=a; complete a {result}") == ["2 a a"]
+}
+
+test "a predecessor's failure counts whether or not it was submitted, and however early" {
+  expect found("complete a result=-5; submit b after=a; complete b result=0") == ["3 b a -5"]
+  expect found("submit b after=a; complete a result=-5; complete b result=0") == ["3 b a -5"]
+}
+
+test "only the failure of the declared operation itself counts" {
+  failed = "submit a; complete a result=-5"
+  expect found("{failed}; submit a; submit b after=a; complete a; complete b result=0") == []
+  expect found("{failed}; submit b after=a; submit c after=b; complete b; complete c result=0")
+    == []
+}
+
+test "no result frees a buffer" {
+  expect found("submit a buffers=x; complete a result={each(-5, 0)}; submit b buffers=x")
+    == ["3 b a x"]
 }
 
 test "a release notice frees a buffer, and a completion doesn't" {

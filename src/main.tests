@@ -465,6 +465,57 @@ test "a finding that a dropped notice causes comes with a warning" with scenario
   })
 }
 
+test "a flush that succeeds after its write failed is reported, and a repeat can't drop its result"
+    with scenarios {
+  input = numbered(
+    "submit write buffers=p; submit flush after=write; complete write result=-5; "
+      + "complete flush result=0; submit next buffers=p"
+  )
+
+  stdout = "4: ignored failure: flush@2 succeeded after write@1 failed with -5\n"
+    + "5: buffer reuse: next@5 took p before write@1 released it\n"
+  with_tool(() => {
+    expect run_command("ingest db -", input: input)
+      == CommandResult { stdout, stderr: "-: 5 new events, 0 already ingested\n" }
+    expect run_command("ingest db -", input: "3 complete write result=-005\n4 complete flush\n")
+      == failure(3, "-:2: event 4 differs from the one that was ingested")
+  })
+}
+
+test "one event's findings are in order of the predecessor's name, whatever their kind"
+    with scenarios {
+  input = """
+    1 submit a
+    2 submit b
+    3 submit d after=c,b,a
+    4 submit e after=a
+    5 submit g after=a
+    6 submit h after=b
+    7 complete a result=-28
+    8 complete c result=-2147483648
+    9 complete d result=4096
+    10 complete e result=-125
+    11 complete g
+    12 complete h result=-125
+    13 complete b result=-5
+    14 complete x result=2147483648
+
+    """
+
+  after_a = "9: ignored failure: d@3 succeeded after a@1 failed with -28\n"
+  with_tool(() => {
+    expect run_command("ingest db -", input: input) == CommandResult {
+      ..failure(3, "-:14: expected a result from -2147483648 to 2147483647"),
+      stdout: after_a
+        + "9: early completion: d@3 completed before b@2\n"
+        + "9: ignored failure: d@3 succeeded after c@? failed with -2147483648\n"
+        + "12: early completion: h@6 completed before b@2\n",
+    }
+
+    expect run_command("findings db --tag a") == CommandResult { exit_code: 1, stdout: after_a }
+  })
+}
+
 // Compares all that the queries print, and their exit codes, with the model's, under every filter.
 fn expect_models_answers(steps: [model.Step]) {
   expect run_command("status db") == CommandResult { stdout: model.status(steps) }

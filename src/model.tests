@@ -59,11 +59,10 @@ pub fn lines(steps: [Step], start: Int, end: Int) -> Text {
 pub fn findings(steps: [Step], only_tag: Tag? = none, only_buffer: Buffer? = none) -> Text {
   var text = ""
   for at, step in steps {
-    if step is :complete(tag, _) and completed_by(steps, at) is some(submitted) {
+    if step is :complete(tag, result) and completed_by(steps, at) is some(submitted) {
       :submit(_, after, _) = steps[submitted] else panic("only a submission is completed")
       for other in Tag.all.filter(each => after.has(each)) {
         start = predecessor(steps, submitted, other)
-        if start is some(begun) and is_completed(steps[..at], begun) { continue }
         if only_buffer is not none or (only_tag is some(only) and only != tag and only != other) {
           continue
         }
@@ -74,8 +73,20 @@ pub fn findings(steps: [Step], only_tag: Tag? = none, only_buffer: Buffer? = non
           "?"
         }
 
-        text.add("{at + 1}: early completion: {tag.name}@{submitted + 1} ")
-        text.add("completed before {other.name}@{submission}\n")
+        earlier = if start is some(begun) { completions(steps[..at], begun).first() } else { none }
+        if earlier is none {
+          text.add("{at + 1}: early completion: {tag.name}@{submitted + 1} ")
+          text.add("completed before {other.name}@{submission}\n")
+        }
+
+        if earlier is some(first)
+            and result_of(steps[first]) is some(failure)
+            and failure < 0
+            and result is some(success)
+            and success >= 0 {
+          text.add("{at + 1}: ignored failure: {tag.name}@{submitted + 1} ")
+          text.add("succeeded after {other.name}@{submission} failed with {failure}\n")
+        }
       }
     }
 

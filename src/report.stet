@@ -27,6 +27,8 @@ fn finding_line(history: History, finding: Finding) -> Text {
   other = label_as_of(history, finding.other, finding.event)
   match finding.kind {
     :early_completion => "{finding.event}: early completion: {operation} completed before {other}\n"
+    :ignored_failure(result) =>
+      "{finding.event}: ignored failure: {operation} succeeded after {other} failed with {result}\n"
     :buffer_reuse(buffer) => {
       name = history.buffers.name_of(buffer)
       "{finding.event}: buffer reuse: {operation} took {name} before {other} released it\n"

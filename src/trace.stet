@@ -16,6 +16,13 @@ pub type Action = submit(Submission) | complete(Completion) | release
 // What a completion says, besides its tag.
 pub data Completion { result: i32? = none }
 
+// With no result, a completion neither failed nor succeeded.
+pub fn Completion.failure(self) -> i32? {
+  if @result is some(number) and number < 0 { number } else { none }
+}
+
+pub fn Completion.has_succeeded(self) -> Bool { @result is some(number) and number >= 0 }
+
 pub type Submission {
   pub readonly predecessors: List<Str> = [],
   pub readonly buffers: List<Str> = [],
