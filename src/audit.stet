@@ -165,7 +165,7 @@ fn findings_at(history: History, event: EventNumber) -> List<Finding> {
   match history.entries[event - 1] {
     :submission(id) => buffer_reuses(history, id, event)
     :completion(id) => dependency_findings(history, id, event)
-    :release(_) | :unmatched_release(_) => []
+    :later_completion(_) | :release(_) | :unmatched_release(_) => []
   }
 }
 

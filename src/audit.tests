@@ -66,9 +66,23 @@ test "only the failure of the declared operation itself counts" {
     == []
 }
 
-test "no result frees a buffer" {
-  expect found("submit a buffers=x; complete a result={each(-5, 0)}; submit b buffers=x")
-    == ["3 b a x"]
+test "only first completions count, the operation's and its predecessor's" {
+  pair = "submit a; submit b after=a"
+  expect found("{pair}; complete b more; complete b more; complete b") == ["3 b a"]
+  expect found("{pair}; complete a more; complete b") == []
+  expect found("{pair}; complete a result=1 more; complete a result=-5; complete b result=0") == []
+  expect found("{pair}; complete a result=-5; complete b more; complete b result=0") == []
+  expect found("{pair}; complete b result=0 more; complete a result=-5; complete b result=0")
+    == ["3 b a"]
+  expect found("{pair}; complete a result=-5 more; complete a result=1; complete b result=0")
+    == ["5 b a -5"]
+  expect found("{pair}; complete a result=-5; complete b result=0 more; complete b result=0")
+    == ["4 b a -5"]
+}
+
+test "neither field frees a buffer" {
+  fields = each("result=-5", "result=0", "more")
+  expect found("submit a buffers=x; complete a {fields}; submit b buffers=x") == ["3 b a x"]
 }
 
 test "a release notice frees a buffer, and a completion doesn't" {

@@ -43,15 +43,18 @@ test "an event that differs in any part from the recorded one is refused" {
 }
 
 test "a repeated completion has to have the same fields, however they're written" {
-  fields = ["", "result=0", "result=5", "result=-5"]
+  fields = ["", "result=0", "result=5", "result=-5", "more", "result=5 more"]
   stored = each(fields)
   again = each(fields)
-  var history = history_of("submit a; complete a {stored}; complete a")
-  expect apply(edit history, "2 complete a {again.replace("5", "005")}\n")
+
+  // The completion is a submission's first, a later one or unmatched.
+  before = each("submit b; submit a", "submit a; complete a more", "submit a; complete a")
+  var history = history_of("{before}; complete a {stored}; complete a")
+  expect apply(edit history, "3 complete a {again.replace("5", "005")}\n")
     == if again == stored {
       Applied { accepted_lines: 1, repeated_events: 1 }
     } else {
-      Applied { refusal: :out_of_sequence(:conflict(2)) }
+      Applied { refusal: :out_of_sequence(:conflict(3)) }
     }
 }
 

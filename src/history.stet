@@ -11,7 +11,8 @@ import ./trace { Completion, Event, EventNumber, Submission }
 pub data Operation {
   tag: Id<Tag>,
   submitted: EventNumber? = none,
-  completed: EventNumber? = none,
+  completed: EventNumber? = none,  // its first completion
+  has_more: Bool = false,          // what its latest completion said
   released: EventNumber? = none,
   predecessors: List<Id<Operation>> = [],
   buffer_uses: List<BufferUse> = [],
@@ -21,7 +22,7 @@ pub data BufferUse { buffer: Id<Buffer>, previous_user: Id<Operation>? }
 
 pub data Tag {
   operations: List<Id<Operation>> = [],  // oldest first
-  next_to_complete: Size = 0,            // The operations before this position have all completed.
+  next_to_complete: Size = 0,            // Those before this position take no more completions.
   next_to_release: Size = 0,             // Those before this one will never need a release notice.
 }
 
@@ -34,7 +35,8 @@ type Buffers = NamedIdMap<Text, Buffer>
 // What an event turned out to be about.
 pub type Entry =
   | submission(Id<Operation>)
-  | completion(Id<Operation>)
+  | completion(Id<Operation>)  // its first
+  | later_completion(Id<Operation>)
   | release(Id<Operation>)
   | unmatched_release(Id<Tag>)
 
@@ -50,6 +52,9 @@ pub type History {
   // What each completion said, at the same position as its entry. It stops at the last that said
   // anything, so that a trace of bare completions takes no memory here.
   pub readonly completions: List<Completion> = [],
+
+  // Each operation's completions after its first, in order. Most have none, and aren't listed.
+  later_completions: Map<Id<Operation>, List<EventNumber>> = Map(),
 }
   // history_rules.stet defines these.
   claim ids_resolve(@operations, @tags, @buffers)
@@ -118,7 +123,7 @@ pub fn History.has_event(self, event: Event) -> Bool {
     (:submit(submission), :submission(id)) => @tag_of(id) == event.tag
       and @has_predecessors(@operations.at(id).predecessors, submission.predecessors)
       and has_buffers(@buffers, @operations.at(id).buffer_uses, submission.buffers)
-    (:complete(completion), :completion(id)) =>
+    (:complete(completion), :completion(id) | :later_completion(id)) =>
       @tag_of(id) == event.tag and @completion_at(event.number) == completion
     (:release, :release(id)) => @tag_of(id) == event.tag
     (:release, :unmatched_release(tag)) => @tags.name_of(tag) == event.tag
@@ -148,7 +153,7 @@ pub fn History.tag_at(self, event: EventNumber) -> Str {
   proved require event < @next_number()
 
   match @entries[event - 1] {
-    :submission(id) | :completion(id) | :release(id) => @tag_of(id)
+    :submission(id) | :completion(id) | :later_completion(id) | :release(id) => @tag_of(id)
     :unmatched_release(tag) => @tags.name_of(tag)
   }
 }
@@ -156,6 +161,15 @@ pub fn History.tag_at(self, event: EventNumber) -> Str {
 // An event that isn't a completion reads as one with no fields.
 pub fn History.completion_at(self, event: EventNumber) -> Completion {
   @completions.get(event - 1) else Completion {}
+}
+
+// All of an operation's completions, in order.
+pub fn History.completions_of(self, id: Id<Operation>) -> List<EventNumber> {
+  proved require @operations.has(id)
+
+  var events: List<EventNumber> = [@operations.at(id).completed else return []]
+  if @later_completions.get(id) is some(later) { events.extend(later) }
+  events
 }
 
 fn History.has_predecessors(self, predecessors: [Id<Operation>], names: [Str]) -> Bool {
@@ -199,16 +213,17 @@ fn History.complete(edit self, tag: Id<Tag>, completion: Completion) {
   proved require @tags.has(tag)
 
   claim @extends(old self) and @entries.size == old @entries.size + 1
-  claim @entries.last() is some(:completion(id)) and @operations.at(id).tag == tag
+  claim @entries.last() is some(:completion(id) | :later_completion(id))
+    and @operations.at(id).tag == tag
   claim @completion_at(@entries.size) == completion
 
-  // If any submissions with this tag are waiting, the completion goes to the oldest.
+  // If any submissions with this tag haven't ended, the completion goes to the oldest.
   claim every id: Id<Operation> {
     if (old @operations).get(id) is some(waiting)
         and waiting.tag == tag
-        and waiting.completed is none
+        and (waiting.completed is none or waiting.has_more)
         and waiting.submitted is some(number) {
-      @entries.last() is some(:completion(matched))
+      @entries.last() is some(:completion(matched) | :later_completion(matched))
         and @operations.at(matched).submitted is some(oldest)
         and oldest <= number
     }
@@ -222,19 +237,25 @@ fn History.complete(edit self, tag: Id<Tag>, completion: Completion) {
     }
 
   number = @next_number()
-  id = @oldest_incomplete(tag) else add_operation(edit @operations, edit @tags, tag)
+  id = @oldest_unended(tag) else add_operation(edit @operations, edit @tags, tag)
 
-  // No earlier completion is overwritten. Saying so makes the proof much quicker.
-  prove entries_agree(@operations, @tags, @entries) and @operations.at(id).completed is none
-  @operations.at(id).completed = number
-  @entries.push(:completion(id))
+  // Any newer operation with this tag is still waiting, and could have taken this completion too.
+  if @tags.at(tag).operations.last() != id { @guessed_matches.push(number) }
+
+  edit operation = @operations.at(id)
+  operation.has_more = completion.has_more
+  if operation.completed is none {
+    operation.completed = number
+    @entries.push(:completion(id))
+  } else {
+    @later_completions.get_or_insert(id, []).push(number)
+    @entries.push(:later_completion(id))
+  }
+
   if completion != Completion {} {
     @completions.grow_to(number - 1, Completion {})
     @completions.push(completion)
   }
-
-  // If another is still waiting, it could have taken this completion too.
-  if @oldest_incomplete(tag) is not none { @guessed_matches.push(number) }
 }
 
 fn History.release(edit self, tag: Id<Tag>) {
@@ -363,12 +384,12 @@ fn History.announced_operation(self, tag: Id<Tag>) -> Id<Operation>? {
   if @operations.at(id).is_only_announced() { id } else { none }
 }
 
-fn History.oldest_incomplete(edit self, tag_id: Id<Tag>) -> Id<Operation>? {
+fn History.oldest_unended(edit self, tag_id: Id<Tag>) -> Id<Operation>? {
   proved require @tags.has(tag_id)
 
   edit tag = @tags.at(tag_id)
   while tag.operations.get(tag.next_to_complete) is some(id) {
-    if @operations.at(id).completed is none { return id }
+    if @operations.at(id).awaits_completion() { return id }
     tag.next_to_complete += 1
   }
 
@@ -402,6 +423,11 @@ fn add_operation(edit operations: Operations, edit tags: Tags, tag: Id<Tag>) -> 
   id = operations.add(Operation { tag })
   tags.at(tag).operations.push(id)
   id
+}
+
+// An operation with no submission takes only one completion, even if that says `more`.
+pub fn Operation.awaits_completion(self) -> Bool {
+  @completed is none or (@has_more and @submitted is not none)
 }
 
 pub fn Operation.awaits_release(self) -> Bool { not @buffer_uses.is_empty() and @released is none }

@@ -29,6 +29,26 @@ test "a completion that matches nothing isn't given to an earlier or a later sub
   expect spans("submit b after=a; complete a; submit a") == [(none, 2), (3, none)]
 }
 
+// All the completions of each operation with the tag `a`.
+fn completions(events: Str) -> List<List<EventNumber>> {
+  history = history_of(events)
+  tag = history.tags.find("a") else panic("the trace has an a")
+  history.tags.at(tag).operations.map(id => history.completions_of(id))
+}
+
+test "a submission takes completions up to the first without `more`, whatever their results" {
+  expect completions("submit a; submit a; complete a more; complete a more") == [[3, 4], []]
+  expect completions("submit a; complete a more; submit a; complete a; complete a") == [[2, 4], [5]]
+  expect completions("submit a; complete a result=-5 more; complete a; complete a") == [[2, 3], [4]]
+  expect completions("submit a buffers=x; complete a more; release a; complete a") == [[2, 4]]
+}
+
+test "a completion that matches nothing is its operation's only one, even with `more`" {
+  expect completions("complete a more; complete a") == [[1], [2]]
+  expect completions("complete a more; submit a; complete a") == [[1], [3]]
+  expect completions("submit b after=a; complete a more; complete a more") == [[2], [3]]
+}
+
 test "a predecessor is the newest operation with its tag" {
   expect predecessors("submit a; submit a; submit b after=a; submit a") == [2]
   expect predecessors("submit b; submit b after=b") == [1]
@@ -59,12 +79,16 @@ test "a release notice that matches nothing isn't saved up for a later submissio
 
 fn guesses(events: Str) -> List<EventNumber> { history_of(events).guessed_matches }
 
-test "a completion is a guess if two or more submissions with its tag haven't completed" {
+test "a completion is a guess if two or more submissions with its tag haven't ended" {
   expect guesses("submit a; submit a; complete a; complete a; complete a") == [3]
   expect guesses("submit a; submit a; submit a; complete a; complete a; complete a") == [4, 5]
   expect guesses("submit a; complete a; submit a; complete a") == []
   expect guesses("submit a; submit b; complete a") == []
   expect guesses("submit a buffers=x; complete a; submit a buffers=y; complete a") == []
+  expect guesses("submit a; complete a more; complete a more; complete a") == []
+  expect guesses("submit a; complete a more; submit a; complete a more; complete a; complete a")
+    == [4, 5]
+  expect guesses("complete a more; submit a; complete a more") == []
 }
 
 test "a release notice is a guess if two or more with its tag hold buffers, completed or not" {

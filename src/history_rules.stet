@@ -29,12 +29,17 @@ spec fn tags_list_their_operations(operations: Operations, tags: Tags) -> Bool {
     }
 }
 
-// Each event belongs to at most one operation, and an operation has at most one of each kind.
+// Each event belongs to at most one operation, which has at most one of each kind but the later
+// completions.
 spec fn entries_agree(operations: Operations, tags: Tags, entries: [Entry]) -> Bool {
   (every at, entry in entries {
     match entry {
       :submission(id) => operations.has(id) and operations.at(id).submitted == at + 1
       :completion(id) => operations.has(id) and operations.at(id).completed == at + 1
+      :later_completion(id) => operations.has(id)
+        and operations.at(id).submitted is not none
+        and operations.at(id).completed is some(first)
+        and first <= at
       :release(id) => operations.has(id) and operations.at(id).released == at + 1
       :unmatched_release(tag) => tags.has(tag)
     }
@@ -83,14 +88,16 @@ spec fn tags_are_in_order(operations: Operations, tags: Tags) -> Bool {
   }
 }
 
-// Neither of a tag's two positions has passed an operation that may still need its event.
+// Neither of a tag's two positions has passed an operation that may still need its event, and no
+// completion has gone to an operation that's still to have its turn.
 spec fn nothing_waiting_is_passed(operations: Operations, tags: Tags) -> Bool {
   every tag_id: Id<Tag> {
     if tags.get(tag_id) is some(tag) {
       tag.next_to_complete <= tag.operations.size
         and tag.next_to_release <= tag.operations.size
         and every at, id in tag.operations {
-          (if at < tag.next_to_complete { operations.at(id).completed is not none })
+          (if at < tag.next_to_complete { not operations.at(id).awaits_completion() })
+            and (if at > tag.next_to_complete { operations.at(id).completed is none })
             and (if at < tag.next_to_release {
               not operations.at(id).awaits_release() and not operations.at(id).is_only_announced()
             })
@@ -120,7 +127,7 @@ spec fn is_in_flight(operations: Operations, id: Id<Operation>, tag: Id<Tag>) ->
   operations.get(id) is some(operation)
     and operation.tag == tag
     and operation.submitted is not none
-    and operation.completed is none
+    and (operation.completed is none or operation.has_more)
 }
 
 spec fn has_two_holders(operations: Operations, tag: Id<Tag>) -> Bool {

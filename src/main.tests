@@ -516,6 +516,58 @@ test "one event's findings are in order of the predecessor's name, whatever thei
   })
 }
 
+const multishot = """
+  1 submit open
+  2 submit recv after=open buffers=p
+  3 submit w after=recv
+  4 complete recv result=512 more
+  5 complete recv more
+  6 complete open
+  7 submit recv
+  8 complete recv result=-105
+  9 complete w result=512
+  10 complete recv more result=064
+  11 release recv
+  12 complete z result=-9 more
+  13 complete z
+
+  """
+
+const first_receive =
+  "recv@2 after=open@1 buffers=p completed=4,5,8 results=512,?,-105 released=11\n"
+
+test "an operation keeps all its completions, wherever the trace was split and repeated"
+    with scenarios {
+  start = multishot.lines()[..each(0..=13)].map(line => "{line}\n").join("")
+  with_tool(() => {
+    first = run_command("ingest db -", input: start)
+    write_file("t", multishot)
+    second = run_command("ingest db t t")
+    expect first.exit_code == 0 and second.exit_code == 0
+    expect first.stdout + second.stdout == "4: early completion: recv@2 completed before open@1\n"
+    expect second.stderr.ends_with("1 guessed match, the first at event 8 (tag recv)\n")
+
+    expect run_command("history db").stdout
+      == "open@1 completed=6\n"
+        + first_receive
+        + "w@3 after=recv@2 completed=9 results=512\n"
+        + "recv@7 completed=10 results=64 more\n"
+        + "z@? completed=12 results=-9 more\n"
+        + "z@? completed=13\n"
+    expect run_command("status db").stdout.lines() == [
+      "events: 13",
+      "submissions: 4",
+      "in flight: 1",
+      "unmatched completions: 2",
+      "unmatched releases: 0",
+      "buffers: 1",
+      "buffers not free: 0",
+      "findings: 1",
+      "guessed matches: 1",
+    ]
+  })
+}
+
 // Compares all that the queries print, and their exit codes, with the model's, under every filter.
 fn expect_models_answers(steps: [model.Step]) {
   expect run_command("status db") == CommandResult { stdout: model.status(steps) }

@@ -8,7 +8,7 @@ pub type Buffer = x | y
 
 pub type Step =
   | submit(Tag, after: List<Tag>, buffers: List<Buffer>)
-  | complete(Tag, result: i32?)
+  | complete(Tag, result: i32?, more: Bool)
   | release(Tag)
 
 const results: List<i32?> = [none, none, 0, 512, -1, -105]
@@ -23,7 +23,7 @@ pub fn random_steps(seed: u32, count: Size) -> List<Step> {
         Tag.all.filter(_ => rng.below(3) == 0),
         Buffer.all.filter(_ => rng.below(2) == 0),
       )
-      1 => :complete(tag, results[rng.below(results.size)])
+      1 => :complete(tag, results[rng.below(results.size)], rng.below(4) == 0)
       else => :release(tag)
     })
   }
@@ -37,9 +37,10 @@ pub fn lines(steps: [Step], start: Int, end: Int) -> Text {
   for at in start..end {
     text.add("{at + 1} ")
     match steps[at] {
-      :complete(tag, result) => {
+      :complete(tag, result, more) => {
         text.add("complete {tag.name}")
         if result is some(number) { text.add(" result={number}") }
+        if more { text.add(" more") }
       }
       :release(tag) => text.add("release {tag.name}")
       :submit(tag, after, buffers) => {
@@ -59,7 +60,9 @@ pub fn lines(steps: [Step], start: Int, end: Int) -> Text {
 pub fn findings(steps: [Step], only_tag: Tag? = none, only_buffer: Buffer? = none) -> Text {
   var text = ""
   for at, step in steps {
-    if step is :complete(tag, result) and completed_by(steps, at) is some(submitted) {
+    if step is :complete(tag, result, _)
+        and completed_by(steps, at) is some(submitted)
+        and completions(steps[..at], submitted).is_empty() {
       :submit(_, after, _) = steps[submitted] else panic("only a submission is completed")
       for other in Tag.all.filter(each => after.has(each)) {
         start = predecessor(steps, submitted, other)
@@ -120,7 +123,7 @@ pub fn history(steps: [Step], only_tag: Tag? = none, only_buffer: Buffer? = none
         for other in predecessors(steps, at) { operations.push_unique(other) }
         operations.push_unique(Operation { tag, start: at })
       }
-      :complete(tag, _) => if only_buffer is none and completed_by(steps, at) is none {
+      :complete(tag, _, _) => if only_buffer is none and completed_by(steps, at) is none {
         operations.push_unique(Operation { tag, start: at })
       }
       :release(_) => {}
@@ -162,9 +165,12 @@ fn details(steps: [Step], operation: Operation) -> Text {
 }
 
 fn completion_details(steps: [Step], start: Int) -> Text {
-  at = completions(steps, start).first() else return ""
-  var text = " completed={at + 1}"
-  if result_of(steps[at]) is some(result) { text.add(" results={result}") }
+  all = completions(steps, start)
+  last = all.last() else return ""
+  var text = " completed={all.map(at => "{at + 1}").join(",")}"
+  shown = all.map(at => result_of(steps[at]).map(result => "{result}") else "?")
+  if shown.any(result => result != "?") { text.add(" results={shown.join(",")}") }
+  if has_more(steps[last]) { text.add(" more") }
   text
 }
 
@@ -175,9 +181,9 @@ pub fn status(steps: [Step]) -> Text {
     match step {
       :submit(_, _, _) => {
         submissions += 1
-        if not is_completed(steps, at) { in_flight += 1 }
+        if not has_ended(steps, at) { in_flight += 1 }
       }
-      :complete(_, _) => if completed_by(steps, at) is none { unmatched_completions += 1 }
+      :complete(_, _, _) => if completed_by(steps, at) is none { unmatched_completions += 1 }
       :release(_) => if released_by(steps, at) is none { unmatched_releases += 1 }
     }
   }
@@ -211,7 +217,7 @@ fn guessed_matches(steps: [Step]) -> List<(Int, Tag)> {
   var guessed = List<(Int, Tag)>()
   for at, step in steps {
     match step {
-      :complete(tag, _) => if incomplete(steps[..at], tag).size >= 2 { guessed.push((at, tag)) }
+      :complete(tag, _, _) => if unended(steps[..at], tag).size >= 2 { guessed.push((at, tag)) }
       :release(tag) => if holders(steps[..at], tag).size >= 2 { guessed.push((at, tag)) }
       :submit(_, _, _) => {}
     }
@@ -223,7 +229,7 @@ fn guessed_matches(steps: [Step]) -> List<(Int, Tag)> {
 pub fn mentions_tag(steps: [Step], tag: Tag) -> Bool {
   steps.any(step => match step {
     :submit(submitted, after, _) => submitted == tag or after.has(tag)
-    :complete(named, _) | :release(named) => named == tag
+    :complete(named, _, _) | :release(named) => named == tag
   })
 }
 
@@ -239,7 +245,7 @@ fn predecessors(steps: [Step], submitted: Int) -> List<Operation> {
 
 // The completions of the operation that begins at `start`.
 fn completions(steps: [Step], start: Int) -> List<Int> {
-  if steps.get(start) is some(:complete(_, _)) { return [start] }
+  if steps.get(start) is some(:complete(_, _, _)) { return [start] }
   var found = List<Int>()
   for at in 0..steps.size {
     if completed_by(steps, at) == start { found.push(at) }
@@ -249,10 +255,14 @@ fn completions(steps: [Step], start: Int) -> List<Int> {
 }
 
 fn result_of(step: Step) -> i32? {
-  if step is :complete(_, result) { result } else { none }
+  if step is :complete(_, result, _) { result } else { none }
 }
 
-fn is_completed(steps: [Step], start: Int) -> Bool { not completions(steps, start).is_empty() }
+fn has_more(step: Step) -> Bool { step is :complete(_, _, true) }
+
+fn has_ended(steps: [Step], submitted: Int) -> Bool {
+  completions(steps, submitted).any(at => not has_more(steps[at]))
+}
 
 fn is_released(steps: [Step], submitted: Int) -> Bool {
   any at in 0..steps.size { released_by(steps, at) == submitted }
@@ -260,16 +270,16 @@ fn is_released(steps: [Step], submitted: Int) -> Bool {
 
 // The submission that this step completes.
 fn completed_by(steps: [Step], at: Int) -> Int? {
-  :complete(tag, _) = steps[at] else return none
-  incomplete(steps[..at], tag).first()
+  :complete(tag, _, _) = steps[at] else return none
+  unended(steps[..at], tag).first()
 }
 
-// The submissions with this tag that haven't completed, oldest first.
-fn incomplete(steps: [Step], tag: Tag) -> Deque<Int> {
+// The submissions with this tag that haven't ended, oldest first.
+fn unended(steps: [Step], tag: Tag) -> Deque<Int> {
   var waiting = Deque<Int>()
   for i, step in steps {
     if step is :submit(submitted, _, _) and submitted == tag { waiting.push_back(i) }
-    if step is :complete(completed, _) and completed == tag { _ = waiting.pop_front() }
+    if step is :complete(completed, _, false) and completed == tag { _ = waiting.pop_front() }
   }
 
   waiting
@@ -301,7 +311,7 @@ fn predecessor(steps: [Step], declared: Int, tag: Tag) -> Int? {
   var starts = List<Int>()
   for i, step in steps {
     if step is :submit(submitted, _, _) and submitted == tag { starts.push(i) }
-    if step is :complete(completed, _) and completed == tag and completed_by(steps, i) is none {
+    if step is :complete(completed, _, _) and completed == tag and completed_by(steps, i) is none {
       starts.push(i)
     }
   }

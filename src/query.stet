@@ -121,7 +121,7 @@ pub fn totals(history: History) -> Totals {
   Totals {
     events: history.entries.size,
     submissions: all.count(each => each.submitted is not none),
-    in_flight: all.count(each => each.submitted is not none and each.completed is none),
+    in_flight: all.count(each => each.submitted is not none and each.awaits_completion()),
     unmatched_completions: all.count(each => each.submitted is none and each.completed is not none),
     unmatched_releases: history.entries.count(entry => entry is :unmatched_release(_)),
     buffers: history.buffers.by_id.size(),

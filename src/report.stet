@@ -56,13 +56,27 @@ fn operation_line(history: History, id: Id<Operation>) -> Text {
     line.add(" buffers={names.join(",")}")
   }
 
-  if operation.completed is some(number) {
-    line.add(" completed={number}")
-    if history.completion_at(number).result is some(result) { line.add(" results={result}") }
-  }
-
+  add_completions(edit line, history, history.completions_of(id))
+  if operation.has_more { line.add(" more") }
   if operation.released is some(number) { line.add(" released={number}") }
   line + "\n"
+}
+
+fn add_completions(edit line: Text, history: History, events: [EventNumber]) {
+  for at, event in events {
+    line.add(if at == 0 { " completed=" } else { "," })
+    line.add_int(event)
+  }
+
+  if events.all(event => history.completion_at(event).result is none) { return }
+  for at, event in events {
+    line.add(if at == 0 { " results=" } else { "," })
+    if history.completion_at(event).result is some(result) {
+      line.add_int(result)
+    } else {
+      line.add("?")
+    }
+  }
 }
 
 pub fn print_totals(totals: Totals) {

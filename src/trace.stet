@@ -14,7 +14,7 @@ pub data Event { number: EventNumber, tag: Str, action: Action }
 pub type Action = submit(Submission) | complete(Completion) | release
 
 // What a completion says, besides its tag.
-pub data Completion { result: i32? = none }
+pub data Completion { result: i32? = none, has_more: Bool = false }
 
 // With no result, a completion neither failed nor succeeded.
 pub fn Completion.failure(self) -> i32? {
@@ -41,7 +41,7 @@ pub table SyntaxError | message: Str {
   bad_number          | "expected an event number, from 1 up"
   bad_action          | "expected submit, complete or release after the event number"
   bad_tag             | "expected a tag, with no comma or equals sign"
-  bad_field           | "only a submission takes after= and buffers=, and a completion result="
+  bad_field           | "a submission takes after= and buffers=, a completion result= and more"
   repeated_field      | "a completion may have each field only once"
   bad_result          | "expected a result from -2147483648 to 2147483647"
   bad_list            | "expected names with commas between them, and no equals sign"
@@ -109,6 +109,10 @@ fn add_field(edit completion: Completion, field: Str) {
     ("result", some(number)) => {
       if completion.result is not none { fail SyntaxError.repeated_field }
       completion.result = parse_result(number) else fail SyntaxError.bad_result
+    }
+    ("more", none) => {
+      if completion.has_more { fail SyntaxError.repeated_field }
+      completion.has_more = true
     }
     else => fail SyntaxError.bad_field
   }

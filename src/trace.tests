@@ -66,6 +66,16 @@ test "only a completion has a result, and only one" {
   expect parse_line("1 complete a result=0 result={each(0, 1)}") fails :repeated_field
 }
 
+test "only a completion has `more`, once, before or after its result" {
+  expect completion_in("1 complete a more") == Completion { has_more: true }
+  expect completion_in("1 complete a {each("more result=7", "result=7\tmore\r")}")
+    == Completion { result: 7, has_more: true }
+  expect completion_in("1 complete more") == Completion {}
+  expect parse_line("1 {each("submit", "release")} a more") fails :bad_field
+  expect parse_line("1 complete a {each("more=", "more=1", "More")}") fails :bad_field
+  expect parse_line("1 complete a more {each("", "result=0")} more") fails :repeated_field
+}
+
 test "a name may hold any printable ASCII character but a space, a comma or an equals sign" {
   for byte in 0..256 {
     name = concat(["a", [u8(byte)], "z"])
