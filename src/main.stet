@@ -14,8 +14,8 @@ type Command =
   // add trace files to a store, or - for standard input
   | ingest(store: cli.File, traces: Traces, IngestOptions)
   | findings(store: cli.File, Filter)  // list the findings, and exit with 1 if there are any
-  | history(store: cli.File, Filter)   // list the operations
-  | status(store: cli.File)            // count what a store holds
+  | history(store: cli.File, Filter, HistoryOptions)  // list the operations
+  | status(store: cli.File)  // count what a store holds
 
 Command is cli.Cli
 
@@ -26,6 +26,12 @@ data IngestOptions {
 }
 
 IngestOptions is cli.Cli { finished as "--finished" }
+
+data HistoryOptions {
+  failed: Bool,  // only those with a failed completion
+}
+
+HistoryOptions is cli.Cli { failed as "--failed" }
 
 const exit_ok: u8 = 0
 const exit_has_findings: u8 = 1
@@ -51,7 +57,7 @@ fn main() -> u8 {
 
 fn Command.store_name(self) -> Str {
   match self {
-    :ingest(folder, _, _) | :findings(folder, _) | :history(folder, _) | :status(folder) =>
+    :ingest(folder, _, _) | :findings(folder, _) | :history(folder, _, _) | :status(folder) =>
       folder.text()
   }
 }
@@ -60,7 +66,8 @@ fn run(command: Command) -> u8 {
   match command {
     :ingest(folder, traces, options) => ingest_traces(folder.path(), traces, options.finished)
     :findings(folder, filter) => list_findings(store.read(folder.path()), filter)
-    :history(folder, filter) => list_operations(store.read(folder.path()), filter)
+    :history(folder, filter, options) =>
+      list_operations(store.read(folder.path()), filter, options.failed)
     :status(folder) => show_status(store.read(folder.path()))
   }
 }
@@ -102,8 +109,10 @@ fn list_findings(history: History, filter: Filter) -> u8 {
   if findings.is_empty() { exit_ok } else { exit_has_findings }
 }
 
-fn list_operations(history: History, filter: Filter) -> u8 {
-  report.print_operations(history, query.operations(history, filter))
+fn list_operations(history: History, filter: Filter, only_failed: Bool) -> u8 {
+  var operations = query.operations(history, filter)
+  if only_failed { operations.retain(id => query.has_failed(history, id)) }
+  report.print_operations(history, operations)
   exit_ok
 }
 

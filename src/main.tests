@@ -385,6 +385,7 @@ test "events that match nothing are kept and counted" with scenarios {
       "buffers not free: 2",
       "findings: 2",
       "guessed matches: 0",
+      "failed completions: 0",
     ]
   })
 }
@@ -423,6 +424,7 @@ test "guessed matches are counted once, and findings warns of them under any fil
       buffers not free: 0
       findings: 0
       guessed matches: 2
+      failed completions: 0
 
       """
 
@@ -564,7 +566,27 @@ test "an operation keeps all its completions, wherever the trace was split and r
       "buffers not free: 0",
       "findings: 1",
       "guessed matches: 1",
+      "failed completions: 2",
     ]
+  })
+}
+
+test "history --failed lists the operations with a failed completion, first or later"
+    with scenarios {
+  with_tool(() => {
+    expect run_command("ingest db -", input: multishot).exit_code == 0
+
+    for (filter, stdout) in [
+      ("", first_receive + "z@? completed=12 results=-9 more\n"),
+      ("--tag recv", first_receive),
+      ("--buffer p", first_receive),
+      ("--tag w", ""),
+      ("--tag z --buffer p", ""),
+    ] {
+      expect run_command("history db --failed {filter}") == CommandResult { stdout }
+    }
+
+    expect run_command("findings db --failed").exit_code == 2
   })
 }
 
@@ -583,17 +605,21 @@ fn expect_filtered_answers(steps: [model.Step], tag: model.Tag?, buffer: model.B
   filter = (tag.map(each => " --tag {each.name}") else "")
     + (buffer.map(each => " --buffer {each.name}") else "")
   history = run_command("history db{filter}")
+  failed = run_command("history db --failed{filter}")
   findings = run_command("findings db{filter}")
   warning = model.warning(steps)
 
   if tag is some(name) and not model.mentions_tag(steps, name) {
     expect history == failure(2, "the history has no tag named {name.name}")
+    expect failed == history
     expect findings == CommandResult { ..history, stderr: warning + history.stderr }
   } else if buffer is some(name) and model.last_use_of(steps, name) is none {
     expect history == failure(2, "the history has no buffer named {name.name}")
+    expect failed == history
     expect findings == CommandResult { ..history, stderr: warning + history.stderr }
   } else {
     expect history == CommandResult { stdout: model.history(steps, tag, buffer) }
+    expect failed == CommandResult { stdout: model.history(steps, tag, buffer, only_failed: true) }
     stdout = model.findings(steps, tag, buffer)
     exit_code = if stdout.is_empty() { 0 } else { 1 }
     expect findings == CommandResult { exit_code, stdout, stderr: warning }

@@ -113,7 +113,12 @@ pub fn findings(steps: [Step], only_tag: Tag? = none, only_buffer: Buffer? = non
 data Operation { tag: Tag, start: Int? }
 
 // What `history` should print.
-pub fn history(steps: [Step], only_tag: Tag? = none, only_buffer: Buffer? = none) -> Text {
+pub fn history(
+  steps: [Step],
+  only_tag: Tag? = none,
+  only_buffer: Buffer? = none,
+  only_failed: Bool = false,
+) -> Text {
   var operations = List<Operation>()
   for at, step in steps {
     match step {
@@ -131,6 +136,13 @@ pub fn history(steps: [Step], only_tag: Tag? = none, only_buffer: Buffer? = none
   }
 
   if only_tag is some(only) { operations.retain(operation => operation.tag == only) }
+  if only_failed {
+    operations.retain(
+      operation => operation.start is some(start)
+        and completions(steps, start).any(at => has_failed(steps[at]))
+    )
+  }
+
   operations.map(operation => "{label(steps, operation)}{details(steps, operation)}\n").join("")
 }
 
@@ -199,6 +211,7 @@ pub fn status(steps: [Step]) -> Text {
     buffers not free: {last_uses.count(at => not is_released(steps, at))}
     findings: {findings(steps).count("\n")}
     guessed matches: {guessed_matches(steps).size}
+    failed completions: {steps.count(step => has_failed(step))}
 
     """
 }
@@ -257,6 +270,8 @@ fn completions(steps: [Step], start: Int) -> List<Int> {
 fn result_of(step: Step) -> i32? {
   if step is :complete(_, result, _) { result } else { none }
 }
+
+fn has_failed(step: Step) -> Bool { result_of(step) is some(result) and result < 0 }
 
 fn has_more(step: Step) -> Bool { step is :complete(_, _, true) }
 

@@ -26,6 +26,7 @@ pub data Totals {
   held_buffers: Size,
   findings: Size,
   guessed_matches: Size,
+  failed_completions: Size,
 }
 
 spec fn Filter.admits(self, history: History, finding: Finding) -> Bool {
@@ -116,6 +117,13 @@ pub fn operations(history: History, filter: Filter) -> List<Id<Operation>> {
   }
 }
 
+// True if any of its completions failed, first or later.
+pub fn has_failed(history: History, id: Id<Operation>) -> Bool {
+  proved require history.operations.has(id)
+
+  history.completions_of(id).any(event => history.completion_at(event).failure() is not none)
+}
+
 pub fn totals(history: History) -> Totals {
   all = history.operations.values
   Totals {
@@ -128,6 +136,7 @@ pub fn totals(history: History) -> Totals {
     held_buffers: history.buffers.by_id.ids().count(buffer => not history.is_free(buffer)),
     findings: audit.findings_from(history, 1).size,
     guessed_matches: history.guessed_matches.size,
+    failed_completions: history.completions.count(each => each.failure() is not none),
   }
 }
 

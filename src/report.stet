@@ -90,6 +90,7 @@ pub fn print_totals(totals: Totals) {
     buffers not free: {totals.held_buffers}
     findings: {totals.findings}
     guessed matches: {totals.guessed_matches}
+    failed completions: {totals.failed_completions}
 
     """
 
