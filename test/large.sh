@@ -1,6 +1,7 @@
 #!/bin/sh
 # Runs the built program, $PROGRAM, on a long trace, kills it partway and resumes it. It also tries
-# a line that's longer than a chunk, and many operations with one tag. It runs in an empty folder.
+# a line that's longer than a chunk, many operations with one tag, and many completions of one
+# operation. It runs in an empty folder.
 set -eu
 
 # This is modest, because a development build checks all of an IdMap at each addition to it.
@@ -111,6 +112,34 @@ expect_same "$(tail -n 1 message)" "$warning"
 expect_same "$(count one-tag events)" $((3 * pooled))
 expect_same "$(count one-tag 'guessed matches')" "$pooled"
 expect_same "$("$PROGRAM" findings one-tag 2>&1)" "$warning"
+
+# 64 multishot receives share 100,000 deliveries, and are all still running.
+awk 'BEGIN {
+  for (i = 0; i < 64; i++) printf "%d submit recv-%d\n", ++n, i
+  for (i = 0; i < 100000; i++) printf "%d complete recv-%d result=512 more\n", ++n, i % 64
+}' | "$PROGRAM" ingest receives -
+expect_same "$(count receives 'in flight')" 64
+expect_same "$(count receives 'unmatched completions')" 0
+
+# One operation has 10,000 predecessors and a million completions, and only the last fails. This
+# would take very long if each completion, or its repeat, looked at the others or the predecessors.
+awk 'BEGIN {
+  printf "1 submit recv"
+  for (i = 0; i < 10000; i++) printf " after=open-%d", i
+  for (n = 2; n <= 1000000; n++) printf "\n%d complete recv result=%d more", n, n
+  print "\n1000001 complete recv result=-105"
+}' > multishot
+expect_same $(($("$PROGRAM" ingest one-operation multishot multishot | wc -l))) 10000
+expect_same "$(count one-operation 'in flight')" 0
+expect_same "$(count one-operation 'failed completions')" 1
+awk 'BEGIN {
+  printf "completed="
+  for (n = 2; n <= 1000000; n++) printf "%d,", n
+  printf "1000001 results="
+  for (n = 2; n <= 1000000; n++) printf "%d,", n
+  print "-105"
+}' > expected
+"$PROGRAM" history one-operation --failed | cut -d ' ' -f 3- | cmp - expected
 
 # Output that can't be written is a failure like any other.
 if [ -w /dev/full ]; then
