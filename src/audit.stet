@@ -142,6 +142,34 @@ pub proof fn no_reused_tag_hides_a_finding(
     == not is_before(history.operations.at(awaited).completed, finding.event)
 }
 
+// The harm is that a flush passes as clean though its write failed. So this starts from what the
+// two lines say, and not from what the history kept of them.
+pub proof fn no_success_hides_a_failure(
+  history: History,
+  failure: Event,
+  success: Event,
+  finding: Finding,
+) {
+  require history.has_event(failure) and history.has_event(success)
+  require history.operations.get(finding.other)?.completed == failure.number
+  require history.operations.get(finding.operation) is some(operation)
+    and operation.completed == success.number
+    and operation.predecessors.has(finding.other)
+  require failure.action is :complete(said)
+    and said.result is some(number)
+    and number < 0
+    and finding.kind
+      == if failure.number < success.number {
+        Kind.ignored_failure(number)
+      } else {
+        Kind.early_completion
+      }
+
+  require success.action is :complete(said) and said.result is some(number) and number >= 0
+  require finding.event == success.number
+  claim finding.is_true_of(history)
+}
+
 // True if it was submitted before the event, and no other with its tag started in between.
 pub spec fn is_latest_with_tag(history: History, id: Id<Operation>, event: Int) -> Bool {
   history.operations.get(id) is some(operation)

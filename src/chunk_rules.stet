@@ -79,3 +79,18 @@ proof fn a_refusal_ends_a_replay(history: History, lines: [[u8]], count: Int) {
     a_refusal_ends_a_replay(history, rest, count)
   }
 }
+
+// The harm is that where a trace is split changes its history, as it would if a chunk's end made
+// the history forget that an operation has more to come.
+pub proof fn splitting_changes_nothing(history: History, first: [[u8]], second: [[u8]]) {
+  claim identical(
+    replayed(history, first + second),
+    if replayed(history, first) is some(between) { replayed(between, second) } else { none },
+  )
+
+  if not second.is_empty() {
+    rest = second[..second.size - 1]
+    splitting_changes_nothing(history, first, rest)
+    prove (first + second)[..first.size + rest.size] == first + rest
+  }
+}

@@ -68,6 +68,8 @@ pub type History {
   claim lists_are_sorted(@operations, @tags, @buffers)
   claim every event in @guessed_matches { event <= @entries.size }
   claim @completions.size <= @entries.size
+  claim nothing_follows_an_end(@entries, @completions)
+  claim has_more_until_ended(@operations, @entries, @completions)
 
 pub type Outcome = added | repeated
 

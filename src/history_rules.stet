@@ -53,6 +53,42 @@ spec fn entries_agree(operations: Operations, tags: Tags, entries: [Entry]) -> B
     }
 }
 
+// True if this event is one of the operation's completions.
+spec fn completes(entries: [Entry], event: Int, id: Id<Operation>) -> Bool {
+  entries.get(event - 1) is some(:completion(owner) | :later_completion(owner)) and owner == id
+}
+
+spec fn says_more(completions: [Completion], event: Int) -> Bool {
+  completions.get(event - 1) is some(completion) and completion.has_more
+}
+
+// An operation takes no completion after one that has no `more`.
+spec fn nothing_follows_an_end(entries: [Entry], completions: [Completion]) -> Bool {
+  every at, entry in entries {
+    if entry is :later_completion(id) {
+      every earlier in 1..=at {
+        if completes(entries, earlier, id) { says_more(completions, earlier) }
+      }
+    }
+  }
+}
+
+// An operation has more to come exactly when it has completions, and they all said so.
+spec fn has_more_until_ended(
+  operations: Operations,
+  entries: [Entry],
+  completions: [Completion],
+) -> Bool {
+  every id: Id<Operation> {
+    if operations.get(id) is some(operation) {
+      operation.has_more
+        == (operation.completed is not none and every event in 1..=entries.size {
+          if completes(entries, event, id) { says_more(completions, event) }
+        })
+    }
+  }
+}
+
 // No completion or release notice is matched to a later submission.
 spec fn submission_comes_first(operations: Operations) -> Bool {
   every id: Id<Operation> {
