@@ -91,6 +91,5 @@ pub proof fn splitting_changes_nothing(history: History, first: [[u8]], second: 
   if not second.is_empty() {
     rest = second[..second.size - 1]
     splitting_changes_nothing(history, first, rest)
-    prove (first + second)[..first.size + rest.size] == first + rest
   }
 }
