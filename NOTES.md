@@ -33,8 +33,9 @@ None.
   not be what the recorder meant:
   - Two are in flight with one tag. `submit a; submit b after=a; submit a; complete a; complete b`
     has no finding, even if it was the second `a` that completed. Event 4 is a guessed match.
-  - The recorder drops a completion or a notice. Each later one with that tag then goes to the
-    operation before its own, for the rest of the trace. Each is a guessed match.
+  - The recorder drops a notice, or a completion that ends its operation. Each later one with that
+    tag then goes to the operation before its own, for the rest of the trace. Each is a guessed
+    match.
   - `after` names an operation that's still to come. In
     `submit b after=a; submit a; complete b; complete a`, `b` is reported. If those four repeat,
     the second `b` isn't, since its `after` means the first `a`. This isn't counted as a guess.

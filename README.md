@@ -1,8 +1,8 @@
 # Ring Completion Auditor
 
 `ring-audit` finds ordering bugs in the recorded submissions and completions of an I/O ring. It
-flags an operation that completes before one that it depends on, and a buffer that's submitted again
-before the zero-copy release notice for its last use.
+flags an operation that completes before one that it depends on, or succeeds after that one failed,
+and a buffer that's submitted again before the zero-copy release notice for its last use.
 
 Build it with `stet build -o ring-audit`, and try the sample:
 
@@ -23,8 +23,8 @@ A finding begins with the number of the event that caused it. `flush@2` is the o
 |-|-|
 | `ingest STORE TRACE... [--finished]` | Adds trace files, in order, to the folder STORE, which it creates if need be. Prints the new findings, and a summary on standard error. `-` is standard input |
 | `findings STORE [--tag TAG] [--buffer NAME]` | Lists the findings. A tag matches either of a finding's two operations |
-| `history STORE [--tag TAG] [--buffer NAME]` | Lists the operations, with their predecessors and buffers |
-| `status STORE` | Counts the events, the operations in flight, the events that matched nothing, the guessed matches and so on |
+| `history STORE [--tag TAG] [--buffer NAME] [--failed]` | Lists the operations, with their predecessors, buffers and completions. `--failed` keeps those with a failed completion, first or later |
+| `status STORE` | Counts the events, the operations in flight, the events that matched nothing, the guessed matches, the failed completions and so on |
 
 The exit code is 1 if `findings` listed any, 3 if a line of a trace was refused, and 2 for any other
 failure, such as a tag or a buffer that the history doesn't have. Failing those, it's 4 if `ingest`
@@ -43,29 +43,63 @@ Give a store a folder of its own, since it uses the names `trace.*` and `event-c
 Each line is an event, a comment that begins with `#`, or blank.
 
     NUMBER submit TAG [after=TAG,...] [buffers=NAME,...]
-    NUMBER complete TAG
+    NUMBER complete TAG [result=R] [more]
     NUMBER release TAG
 
 - Events are numbered 1, 2, 3 and so on through the whole trace. It can be split into files between
   any two lines, and the files may overlap.
 - Tags and buffer names are printable ASCII, with no space, comma or equals sign. They're compared
   as text, so `0x10` isn't `16`.
+- `result=` and `more` come in either order, each at most once. R is decimal digits with an optional
+  minus, from -2147483648 to 2147483647.
 - `release` is the kernel's notice for all of an operation's buffers.
 - A tag can be used again. `complete` and `release` go to the oldest operation with that tag that
   waits for one. `after` means the newest, or if there's none yet, the first to come.
 - Ingestion stops at a malformed line, a gap in the numbers, or an event that differs from the one
-  that the store has under its number. The events before that line are kept.
+  that the store has under its number, even by leaving a field out. The events before that line are
+  kept.
 - A last line with no newline may be half written, so it's left for a later run, unless it's blank
   or a comment. `ingest` warns, reads any later files, and exits with 4.
 - `--finished` says that none of the inputs will grow, standard input included. The last line of
   each is then added, skipped or refused as if it had its newline. Don't give it for a trace that
-  was cut off, where `complete 12` may be the start of `complete 123`.
+  was cut off, where `complete 12` may be the start of `complete 123`, or of
+  `complete 12 result=-5`.
+
+## Results
+A completion *failed* if its result is negative, and *succeeded* if it's 0 or more. With no result,
+it did neither. When an operation's first completion succeeds, it's reported once for each declared
+predecessor whose first completion came earlier and failed:
+
+    $ cat lost.trace
+    1 submit write
+    2 submit flush after=write
+    3 complete write result=-5
+    4 complete flush result=0
+    $ ./ring-audit ingest lost lost.trace
+    4: ignored failure: flush@2 succeeded after write@1 failed with -5
+
+A predecessor that fails only afterwards gives just an early completion, which is reported whatever
+its result. Neither a result nor `more` frees a buffer.
+
+## Several completions
+A completion with `more` leaves its submission in flight, as for a multishot receive, and the first
+without `more` *ends* it. Only first completions are checked, the operation's and its predecessor's.
+A completion that matches no submission is its operation's only one, even with `more`.
+
+`history` lists all of an operation's completions, then their results if any has one, with `?` for
+none, and then `more` if the last had it:
+
+    recv@2 buffers=p completed=4,5 results=512,? more released=6
+
+**Recorders: don't write the kernel's "more" flag on a zero-copy send as `more`.** There it only
+announces the release notice, which is written as `release`. With `more`, the send would stay in
+flight, and take the completion of the next operation with its tag.
 
 ## Guessed matches
-A completion is a *guessed match* if two or more submissions with its tag haven't completed. A
-release notice is one if two or more still hold buffers, whether or not they've completed. It goes
-to the oldest, and a wrong guess can hide a finding or cause one. With pooled tags, one dropped
-notice can cause thousands.
+A completion is a *guessed match* if two or more submissions with its tag haven't ended. A release
+notice is one if two or more still hold buffers, whether or not they've ended. It goes to the
+oldest, and a wrong guess can hide a finding or cause one. With pooled tags, one dropped notice can
+cause thousands.
 
 `status` counts them. If the store has any, `findings` warns on standard error under any filter, and
 so does `ingest` as it ends with 0, 3 or 4. The warning changes no exit code.
@@ -86,12 +120,14 @@ them to it, rather than running it for each.
 
 ## What's proved, and what's tested
 These are proved of the history in memory, for every sequence of parsed events:
-- A completion is matched to at most one submission, which is earlier and has its tag, and no
-  submission is completed twice. If any with that tag are waiting, it's matched to the oldest.
+- A completion is matched to at most one submission, which is earlier and has its tag, and never
+  to one that has ended. If any with that tag haven't ended, it's matched to the oldest.
 - Each name in `after` is linked to the newest earlier operation with that tag, or if there was
   none, to the first that comes. A completion that matched nothing counts as an operation here.
-- An operation is reported as early exactly when one of those predecessors has no earlier
-  completion.
+- An operation is reported as early exactly when one of those predecessors has no completion before
+  the operation's first.
+- An ignored failure is reported exactly when an operation's first completion succeeded and the
+  first completion of one of those predecessors had already failed, and it holds that result.
 - A release notice goes to the oldest operation with its tag that still holds buffers, if any does.
 - A buffer that has been used is free only after a release notice for its latest use, and a
   submission is reported exactly when it takes a buffer that isn't. No operation has a buffer taken
@@ -112,6 +148,8 @@ These are proved of each chunk of lines, taking the parser's reading of a line a
   conflicts, and its counts of lines and of repeated events are right.
 - Once a chunk has been accepted, its events stay in the history, and applying it again changes
   nothing and yields nothing to save.
+- Lines that are accepted give the very same history, with its results and `more`, wherever they're
+  split into chunks.
 - A chunk is accepted without its last newline exactly when it's accepted with it, and then gives
   the very same history.
 - The lines kept for saving are those of the events that were added, each once and in order.
@@ -121,11 +159,11 @@ These are proved of each chunk of lines, taking the parser's reading of a line a
   record. That the log gives its records back after a crash is only tested here.
 
 The rest is only tested:
-- **Parsing,** on examples, on generated submissions and on every byte in a name. All that's proved
-  is that a submission's names come out sorted, with no repeats.
-- **What the commands print,** and which operations `history` lists and `status` counts. The output,
-  the warning of guessed matches and the exit codes of all four commands are compared with a plain
-  model's on generated traces, under every filter.
+- **Parsing,** on examples, on generated submissions and results, and on every byte in a name. All
+  that's proved is that a submission's names come out sorted, with no repeats.
+- **What the commands print,** which operations and completions `history` lists, and what `status`
+  counts. The output, the warning of guessed matches and the exit codes of all four commands are
+  compared with a plain model's on generated traces, split and repeated, under every filter.
 - **Cutting an input into chunks,** and adding up their line numbers and counts. The tests use files
   of several chunks, and pipes whose data arrives in random pieces.
 - **An input's last line:** that `--finished` takes it, and that `ingest` otherwise exits with 0
