@@ -1,15 +1,20 @@
 # Notes
 
 ## Open questions
-None.
+- Should an operation be reported as early when the predecessor that it didn't wait for is
+  `optional`? For now it is, as in `submit reserve optional; submit write after=reserve; complete
+  write`. The ticket for `optional` says that operations "aren't reported on its account", but the
+  only finding that it names is the ignored failure, and SPEC.md and rule 2 allow no exception. To
+  drop these findings, both would have to change, and say what happens when the optional submission
+  comes only after the finding was printed.
 
 ## Rules that must always hold
 1. A completion is matched to at most one submission, which has its tag, and never to one that has
    ended. A submission ends with its first completion that has no `more`.
 2. An operation is reported as early exactly when one of its declared predecessors has no completion
-   before the operation's first, whatever their results.
+   before the operation's first, whatever their results, and even if that one is optional.
 3. A buffer is free only after a release notice for its latest use, and each submission of a buffer
-   that isn't free is reported.
+   that isn't free is reported, even if either operation is optional.
 4. A finding always names both operations involved.
 5. Ingesting the same chunk twice leaves the history unchanged.
 6. A crash loses nothing that was reported as ingested, and running the same command again ends
@@ -20,8 +25,10 @@ None.
 9. An event is counted as a guessed match exactly when more than one submission could have taken
    it, however the trace was split or repeated.
 10. An ignored failure is reported exactly when an operation's first completion succeeded and a
-    declared predecessor's first completion had already failed, and it names both.
-11. Results and `more` give the same answers however the trace was split, repeated or resumed.
+    declared predecessor's first completion had already failed, unless that predecessor was
+    submitted as `optional`. It names both.
+11. Results, `more` and `optional` give the same answers however the trace was split, repeated or
+    resumed.
 
 ## Other rules
 - The trace format is the one in README.md. Its events are numbered from 1, because nothing else
@@ -52,6 +59,9 @@ None.
   operations. It's kept in the history and counted. Even with `more`, such a completion's operation
   isn't in flight and takes no second completion, though `history` shows the `more`.
 - A result is a number, so `-005` repeats `-5`, and `-0` is 0 and succeeded. `+5` is malformed.
+- `optional` marks one submission, and not its tag, so an operation with no submission never has
+  it. It excuses that operation's own failure, and not a failure that it ignores. Its failures still
+  count in `history --failed` and in `status`.
 - Only first completions bring findings. So a predecessor that succeeds at first and fails later
   gives none, and shows only in `history --failed` and in `status`.
 - With `--finished`, an input's last line is treated as if it had its newline. Otherwise a last line
@@ -59,7 +69,8 @@ None.
   it exits with 2 or 3. That's so even if the store has the line's event, but not if the line is
   blank or a comment.
 - An operation's predecessors and buffers are sorted by name, and a name given twice counts once.
-- An operation has a finding for each predecessor that's incomplete, or whose failure it ignored.
+- An operation has a finding for each predecessor that's incomplete, and for each that isn't
+  optional and whose failure it ignored.
 - Findings are listed once each, by event, and one event's by the predecessor's or buffer's name,
   whatever their kind.
 - Only declared predecessors count, and not theirs in turn. A predecessor's completion counts even
