@@ -58,6 +58,18 @@ test "a repeated completion has to have the same fields, however they're written
     }
 }
 
+test "a repeated submission can't add `optional` or leave it out, but may move it" {
+  stored = each("", "optional")
+  again = each("", "optional")
+  var history = history_of("submit a buffers=x {stored}")
+  expect apply(edit history, "1 submit a {again} buffers=x\n")
+    == if again == stored {
+      Applied { accepted_lines: 1, repeated_events: 1 }
+    } else {
+      Applied { refusal: :out_of_sequence(:conflict(1)) }
+    }
+}
+
 test "a malformed line stops the chunk" {
   var history = History.new()
   expect apply(edit history, "\n1 submit\n1 submit a\n")

@@ -13,6 +13,7 @@ pub data Operation {
   submitted: EventNumber? = none,
   completed: EventNumber? = none,  // its first completion
   has_more: Bool = false,          // what its latest completion said
+  is_optional: Bool = false,       // what its submission said
   released: EventNumber? = none,
   predecessors: List<Id<Operation>> = [],
   buffer_uses: List<BufferUse> = [],
@@ -125,6 +126,7 @@ pub fn History.has_event(self, event: Event) -> Bool {
     (:submit(submission), :submission(id)) => @tag_of(id) == event.tag
       and @has_predecessors(@operations.at(id).predecessors, submission.predecessors)
       and has_buffers(@buffers, @operations.at(id).buffer_uses, submission.buffers)
+      and @operations.at(id).is_optional == submission.is_optional
     (:complete(completion), :completion(id) | :later_completion(id)) =>
       @tag_of(id) == event.tag and @completion_at(event.number) == completion
     (:release, :release(id)) => @tag_of(id) == event.tag
@@ -194,6 +196,7 @@ fn History.submit(edit self, tag: Id<Tag>, submission: Submission) {
     and @operations.at(id).tag == tag
     and @has_predecessors(@operations.at(id).predecessors, submission.predecessors)
     and has_buffers(@buffers, @operations.at(id).buffer_uses, submission.buffers)
+    and @operations.at(id).is_optional == submission.is_optional
 
   claim @guessed_matches == old @guessed_matches
 
@@ -208,6 +211,7 @@ fn History.submit(edit self, tag: Id<Tag>, submission: Submission) {
   operation.submitted = number
   operation.predecessors = predecessors
   operation.buffer_uses = buffer_uses
+  operation.is_optional = submission.is_optional
   @entries.push(:submission(id))
 }
 

@@ -60,6 +60,19 @@ test "a predecessor that hasn't been seen is the first operation to get its tag"
   expect predecessors("submit b after=b") == [1]
 }
 
+// Whether each operation with the tag `a` is optional.
+fn marks(events: Str) -> List<Bool> {
+  history_of(events).tagged("a").map(operation => operation.is_optional)
+}
+
+test "`optional` belongs to one submission, and not to its tag" {
+  expect marks("submit a; submit a optional; submit a") == [false, true, false]
+  expect marks("submit a optional; complete a; complete a") == [true, false]
+  expect marks("submit b after=a optional") == [false]
+  expect marks("submit b after=a; submit a optional") == [true]
+  expect marks("submit b after=a; complete a; submit a optional") == [false, true]
+}
+
 // When each operation with the tag `a` was released.
 fn releases(events: Str) -> List<EventNumber?> {
   history_of(events).tagged("a").map(operation => operation.released)

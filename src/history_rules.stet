@@ -89,7 +89,8 @@ spec fn has_more_until_ended(
   }
 }
 
-// No completion or release notice is matched to a later submission.
+// No completion or release notice is matched to a later submission, and an operation with no
+// submission has none of a submission's fields.
 spec fn submission_comes_first(operations: Operations) -> Bool {
   every id: Id<Operation> {
     if operations.get(id) is some(operation) {
@@ -100,6 +101,7 @@ spec fn submission_comes_first(operations: Operations) -> Bool {
         operation.released is none
           and operation.predecessors.is_empty()
           and operation.buffer_uses.is_empty()
+          and not operation.is_optional
       }
     }
   }
@@ -304,7 +306,9 @@ spec fn History.extends(self, earlier: History) -> Bool {
         @operations.get(id) is some(now)
           and now.tag == was.tag
           and if was.submitted is not none {
-            now.predecessors == was.predecessors and now.buffer_uses == was.buffer_uses
+            now.predecessors == was.predecessors
+              and now.buffer_uses == was.buffer_uses
+              and now.is_optional == was.is_optional
           }
       }
     }

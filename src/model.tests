@@ -7,7 +7,7 @@ pub type Tag = a | b | c
 pub type Buffer = x | y
 
 pub type Step =
-  | submit(Tag, after: List<Tag>, buffers: List<Buffer>)
+  | submit(Tag, after: List<Tag>, buffers: List<Buffer>, optional: Bool)
   | complete(Tag, result: i32?, more: Bool)
   | release(Tag)
 
@@ -22,6 +22,7 @@ pub fn random_steps(seed: u32, count: Size) -> List<Step> {
         tag,
         Tag.all.filter(_ => rng.below(3) == 0),
         Buffer.all.filter(_ => rng.below(2) == 0),
+        rng.below(4) == 0,
       )
       1 => :complete(tag, results[rng.below(results.size)], rng.below(4) == 0)
       else => :release(tag)
@@ -43,9 +44,10 @@ pub fn lines(steps: [Step], start: Int, end: Int) -> Text {
         if more { text.add(" more") }
       }
       :release(tag) => text.add("release {tag.name}")
-      :submit(tag, after, buffers) => {
+      :submit(tag, after, buffers, optional) => {
         text.add("submit {tag.name}")
         for predecessor in after { text.add(" after={predecessor.name}") }
+        if optional { text.add(" optional") }
         for buffer in buffers { text.add(" buffers={buffer.name}") }
       }
     }
@@ -63,14 +65,14 @@ pub fn findings(steps: [Step], only_tag: Tag? = none, only_buffer: Buffer? = non
     if step is :complete(tag, result, _)
         and completed_by(steps, at) is some(submitted)
         and completions(steps[..at], submitted).is_empty() {
-      :submit(_, after, _) = steps[submitted] else panic("only a submission is completed")
+      :submit(_, after, _, _) = steps[submitted] else panic("only a submission is completed")
       for other in Tag.all.filter(each => after.has(each)) {
         start = predecessor(steps, submitted, other)
         if only_buffer is not none or (only_tag is some(only) and only != tag and only != other) {
           continue
         }
 
-        submission = if start is some(i) and i < at and steps[i] is :submit(_, _, _) {
+        submission = if start is some(i) and i < at and steps[i] is :submit(_, _, _, _) {
           "{i + 1}"
         } else {
           "?"
@@ -93,10 +95,10 @@ pub fn findings(steps: [Step], only_tag: Tag? = none, only_buffer: Buffer? = non
       }
     }
 
-    :submit(tag, _, buffers) = step else continue
+    :submit(tag, _, buffers, _) = step else continue
     for buffer in Buffer.all.filter(each => buffers.has(each)) {
       last_use = last_use_of(steps[..at], buffer) else continue
-      :submit(other, _, _) = steps[last_use] else panic("only a submission uses a buffer")
+      :submit(other, _, _, _) = steps[last_use] else panic("only a submission uses a buffer")
       if is_released(steps[..at], last_use) { continue }
       if only_buffer is some(only) and only != buffer { continue }
       if only_tag is some(only) and only != tag and only != other { continue }
@@ -122,7 +124,7 @@ pub fn history(
   var operations = List<Operation>()
   for at, step in steps {
     match step {
-      :submit(tag, _, buffers) => if only_buffer is some(only) {
+      :submit(tag, _, buffers, _) => if only_buffer is some(only) {
         if buffers.has(only) { operations.push(Operation { tag, start: at }) }
       } else {
         for other in predecessors(steps, at) { operations.push_unique(other) }
@@ -147,7 +149,7 @@ pub fn history(
 }
 
 fn label(steps: [Step], operation: Operation) -> Text {
-  if operation.start is some(at) and steps[at] is :submit(_, _, _) {
+  if operation.start is some(at) and steps[at] is :submit(_, _, _, _) {
     "{operation.tag.name}@{at + 1}"
   } else {
     "{operation.tag.name}@?"
@@ -156,7 +158,7 @@ fn label(steps: [Step], operation: Operation) -> Text {
 
 fn details(steps: [Step], operation: Operation) -> Text {
   start = operation.start else return ""
-  :submit(_, after, buffers) = steps[start] else return completion_details(steps, start)
+  :submit(_, after, buffers, optional) = steps[start] else return completion_details(steps, start)
 
   var text = ""
   if not after.is_empty() {
@@ -168,6 +170,7 @@ fn details(steps: [Step], operation: Operation) -> Text {
     text.add(" buffers={names.join(",")}")
   }
 
+  if optional { text.add(" optional") }
   text.add(completion_details(steps, start))
   for at in 0..steps.size {
     if released_by(steps, at) == start { text.add(" released={at + 1}") }
@@ -191,7 +194,7 @@ pub fn status(steps: [Step]) -> Text {
   var submissions = 0, in_flight = 0, unmatched_completions = 0, unmatched_releases = 0
   for at, step in steps {
     match step {
-      :submit(_, _, _) => {
+      :submit(_, _, _, _) => {
         submissions += 1
         if not has_ended(steps, at) { in_flight += 1 }
       }
@@ -232,7 +235,7 @@ fn guessed_matches(steps: [Step]) -> List<(Int, Tag)> {
     match step {
       :complete(tag, _, _) => if unended(steps[..at], tag).size >= 2 { guessed.push((at, tag)) }
       :release(tag) => if holders(steps[..at], tag).size >= 2 { guessed.push((at, tag)) }
-      :submit(_, _, _) => {}
+      :submit(_, _, _, _) => {}
     }
   }
 
@@ -241,17 +244,17 @@ fn guessed_matches(steps: [Step]) -> List<(Int, Tag)> {
 
 pub fn mentions_tag(steps: [Step], tag: Tag) -> Bool {
   steps.any(step => match step {
-    :submit(submitted, after, _) => submitted == tag or after.has(tag)
+    :submit(submitted, after, _, _) => submitted == tag or after.has(tag)
     :complete(named, _, _) | :release(named) => named == tag
   })
 }
 
 pub fn last_use_of(steps: [Step], buffer: Buffer) -> Int? {
-  steps.find_last_where(step => step is :submit(_, _, used) and used.has(buffer))
+  steps.find_last_where(step => step is :submit(_, _, used, _) and used.has(buffer))
 }
 
 fn predecessors(steps: [Step], submitted: Int) -> List<Operation> {
-  :submit(_, after, _) = steps[submitted] else panic("only a submission has predecessors")
+  :submit(_, after, _, _) = steps[submitted] else panic("only a submission has predecessors")
   tags = Tag.all.filter(each => after.has(each))
   tags.map(tag => Operation { tag, start: predecessor(steps, submitted, tag) })
 }
@@ -293,7 +296,7 @@ fn completed_by(steps: [Step], at: Int) -> Int? {
 fn unended(steps: [Step], tag: Tag) -> Deque<Int> {
   var waiting = Deque<Int>()
   for i, step in steps {
-    if step is :submit(submitted, _, _) and submitted == tag { waiting.push_back(i) }
+    if step is :submit(submitted, _, _, _) and submitted == tag { waiting.push_back(i) }
     if step is :complete(completed, _, false) and completed == tag { _ = waiting.pop_front() }
   }
 
@@ -310,7 +313,7 @@ fn released_by(steps: [Step], at: Int) -> Int? {
 fn holders(steps: [Step], tag: Tag) -> Deque<Int> {
   var waiting = Deque<Int>()
   for i, step in steps {
-    if step is :submit(submitted, _, buffers) and submitted == tag and not buffers.is_empty() {
+    if step is :submit(submitted, _, buffers, _) and submitted == tag and not buffers.is_empty() {
       waiting.push_back(i)
     }
 
@@ -325,7 +328,7 @@ fn holders(steps: [Step], tag: Tag) -> Deque<Int> {
 fn predecessor(steps: [Step], declared: Int, tag: Tag) -> Int? {
   var starts = List<Int>()
   for i, step in steps {
-    if step is :submit(submitted, _, _) and submitted == tag { starts.push(i) }
+    if step is :submit(submitted, _, _, _) and submitted == tag { starts.push(i) }
     if step is :complete(completed, _, _) and completed == tag and completed_by(steps, i) is none {
       starts.push(i)
     }

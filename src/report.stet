@@ -56,6 +56,7 @@ fn operation_line(history: History, id: Id<Operation>) -> Text {
     line.add(" buffers={names.join(",")}")
   }
 
+  if operation.is_optional { line.add(" optional") }
   add_completions(edit line, history, history.completions_of(id))
   if operation.has_more { line.add(" more") }
   if operation.released is some(number) { line.add(" released={number}") }

@@ -26,6 +26,7 @@ pub fn Completion.has_succeeded(self) -> Bool { @result is some(number) and numb
 pub type Submission {
   pub readonly predecessors: List<Str> = [],
   pub readonly buffers: List<Str> = [],
+  pub readonly is_optional: Bool = false,
 }
   claim is_ascending(@predecessors) and is_ascending(@buffers)
 
@@ -41,8 +42,9 @@ pub table SyntaxError | message: Str {
   bad_number          | "expected an event number, from 1 up"
   bad_action          | "expected submit, complete or release after the event number"
   bad_tag             | "expected a tag, with no comma or equals sign"
-  bad_field           | "a submission takes after= and buffers=, a completion result= and more"
+  bad_field           | "a submission takes after=, buffers= and optional, a completion result= and more"
   repeated_field      | "a completion may have each field only once"
+  repeated_optional   | "a submission may be marked optional only once"
   bad_result          | "expected a result from -2147483648 to 2147483647"
   bad_list            | "expected names with commas between them, and no equals sign"
 }
@@ -74,7 +76,7 @@ pub fn parse_line(line: [u8]) -> Event? {
   tag = words.next() else fail SyntaxError.bad_tag
   if not is_name(tag) { fail SyntaxError.bad_tag }
 
-  var predecessors = List<Str>(), buffers = List<Str>()
+  var predecessors = List<Str>(), buffers = List<Str>(), is_optional = false
   while words.next() is some(field) {
     if edit action is :complete(completion) {
       add_field(edit completion, field)
@@ -85,6 +87,10 @@ pub fn parse_line(line: [u8]) -> Event? {
     match field.cut('=') {
       ("after", some(list)) => add_names(edit predecessors, list)
       ("buffers", some(list)) => add_names(edit buffers, list)
+      ("optional", none) => {
+        if is_optional { fail SyntaxError.repeated_optional }
+        is_optional = true
+      }
       else => fail SyntaxError.bad_field
     }
   }
@@ -93,7 +99,7 @@ pub fn parse_line(line: [u8]) -> Event? {
   if action is :submit(_) {
     sort_unique(edit predecessors)
     sort_unique(edit buffers)
-    action = :submit(Submission { predecessors, buffers })
+    action = :submit(Submission { predecessors, buffers, is_optional })
   }
 
   Event { number, tag, action }

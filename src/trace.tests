@@ -76,6 +76,34 @@ test "only a completion has `more`, once, before or after its result" {
   expect parse_line("1 complete a more {each("", "result=0")} more") fails :repeated_field
 }
 
+test "a submission may be marked optional anywhere among its fields" {
+  fields = each(
+    "optional after=a,b buffers=x",
+    "after=a optional after=b buffers=x",
+    "buffers=x after=a,b\toptional\r",
+  )
+
+  submission = Submission { predecessors: ["a", "b"], buffers: ["x"], is_optional: true }
+  expect parse_line("1 submit c {fields}")
+    == Event { number: 1, tag: "c", action: :submit(submission) }
+}
+
+test "only a submission has `optional`, once, with no value" {
+  expect parse_line("1 {each("complete", "release")} a optional") fails :bad_field
+  expect parse_line("1 submit a {each("optional=", "optional=1", "Optional")}") fails :bad_field
+  expect parse_line("1 submit a optional {each("", "after=b")} optional") fails :repeated_optional
+}
+
+test "a tag or a buffer that's named `optional` isn't the mark" {
+  is_optional = each(false, true)
+  mark = if is_optional { "optional" } else { "" }
+  submission = Submission { predecessors: ["optional"], buffers: ["optional"], is_optional }
+  expect parse_line("1 submit optional {mark} after=optional buffers=optional")
+    == Event { number: 1, tag: "optional", action: :submit(submission) }
+  expect completion_in("1 complete optional") == Completion {}
+  expect parse_line("1 release optional") == Event { number: 1, tag: "optional", action: :release }
+}
+
 test "a name may hold any printable ASCII character but a space, a comma or an equals sign" {
   for byte in 0..256 {
     name = concat(["a", [u8(byte)], "z"])
