@@ -11,7 +11,7 @@ pub data Finding { event: EventNumber, operation: Id<Operation>, other: Id<Opera
 
 pub type Kind =
   | early_completion          // `other` is a predecessor that hadn't completed.
-  | ignored_failure(i32)      // `other` is a predecessor that had failed with this result.
+  | ignored_failure(i32)      // `other` is an ordinary predecessor that failed with this result.
   | buffer_reuse(Id<Buffer>)  // `other` is the buffer's last user, and hadn't been released.
 
 pub spec fn Finding.resolves_in(self, history: History) -> Bool {
@@ -31,6 +31,7 @@ pub spec fn Finding.is_true_of(self, history: History) -> Bool {
     :ignored_failure(failure) => operation.completed == @event
       and (history.completion_at(@event).result is some(success) and success >= 0)
       and operation.predecessors.has(@other)
+      and not other.is_optional
       and other.completed is some(number)
       and number < @event
       and history.completion_at(number).result == failure
@@ -238,9 +239,12 @@ fn dependency_findings(
 fn dependency_problem(history: History, predecessor: Id<Operation>, event: EventNumber) -> Kind? {
   proved require history.operations.has(predecessor)
 
-  completed = history.operations.at(predecessor).completed else return :early_completion
+  other = history.operations.at(predecessor)
+  completed = other.completed else return :early_completion
   if completed >= event { return :early_completion }
-  if not history.completion_at(event).has_succeeded() { return none }
+
+  // An optional predecessor may fail, but it still has to complete first.
+  if other.is_optional or not history.completion_at(event).has_succeeded() { return none }
   :ignored_failure(try history.completion_at(completed).failure())
 }
 

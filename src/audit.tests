@@ -80,6 +80,38 @@ test "only first completions count, the operation's and its predecessor's" {
     == ["4 b a -5"]
 }
 
+test "an optional predecessor's failure isn't reported, and the others' still are" {
+  outcome = "complete a result=-95; complete b result=-5; complete c result=0"
+  expect found("submit a optional; submit b; submit c after=a,b; {outcome}") == ["6 c b -5"]
+  expect found("submit a; submit b optional; submit c after=a,b; {outcome}") == ["6 c a -95"]
+  expect found("submit c after=a,b; submit a optional; submit b optional; {outcome}") == []
+}
+
+test "an optional operation is reported for a failure that it ignores" {
+  expect found("submit a; submit b after=a optional; complete a result=-5; complete b result=0")
+    == ["4 b a -5"]
+}
+
+test "another operation's mark doesn't excuse a failure, even under the same tag" {
+  failure = "complete a result=-5"
+  success = "complete b result=0"
+  expect found("submit a optional; complete a; submit a; submit b after=a; {failure}; {success}")
+    == ["6 b a -5"]
+  expect found("submit a; submit b after=a; submit a optional; {failure}; {success}")
+    == ["5 b a -5"]
+  expect found("submit b after=a; {failure}; submit a optional; {success}") == ["4 b a -5"]
+  expect found("submit a optional; complete a; {failure}; submit b after=a; {success}")
+    == ["5 b a -5"]
+}
+
+test "an optional operation still has to complete first, and still holds its buffers" {
+  expect found("submit a optional; submit b after=a; complete b result=0; complete a result=-95")
+    == ["3 b a"]
+  expect found("submit b after=a; complete b; submit a optional") == ["2 b a"]
+  expect found("submit a buffers=x optional; complete a result=-95; submit b after=a buffers=x")
+    == ["3 b a x"]
+}
+
 test "neither field frees a buffer" {
   fields = each("result=-5", "result=0", "more")
   expect found("submit a buffers=x; complete a {fields}; submit b buffers=x") == ["3 b a x"]

@@ -590,6 +590,100 @@ test "history --failed lists the operations with a failed completion, first or l
   })
 }
 
+const append = """
+  1 submit reserve optional
+  2 submit write after=reserve
+  3 submit flush after=write,reserve
+  4 complete reserve result=-95
+  5 complete write result=-5
+  6 complete flush result=0
+
+  """
+
+const lost_write = "6: ignored failure: flush@3 succeeded after write@2 failed with -5\n"
+
+const failed_in_append = "reserve@1 optional completed=4 results=-95\n"
+  + "write@2 after=reserve@1 completed=5 results=-5\n"
+
+test "an optional failure is listed but not reported, and a repeat can't drop the mark"
+    with scenarios {
+  with_tool(() => {
+    expect run_command("ingest db -", input: append)
+      == CommandResult { stdout: lost_write, stderr: "-: 6 new events, 0 already ingested\n" }
+    expect run_command("history db --failed") == CommandResult { stdout: failed_in_append }
+    expect run_command("ingest db -", input: "# again\n1 submit reserve\n")
+      == failure(3, "-:2: event 1 differs from the one that was ingested")
+  })
+}
+
+const marked = """
+  1 submit w
+  2 submit a buffers=p optional after=w
+  3 submit b after=a
+  4 complete w result=-28
+  5 complete a result=0
+  6 complete b result=0
+  7 release a
+  8 submit a optional buffers=p
+  9 submit c after=a
+  10 complete a result=-62
+  11 submit a
+  12 submit optional after=a
+  13 complete a result=-62
+  14 complete c result=1
+  15 complete optional result=1
+
+  """
+
+test "a mark stays with its own submission, wherever the trace was split and repeated"
+    with scenarios {
+  start = marked.lines()[..each(0..=15)].map(line => "{line}\n").join("")
+  with_tool(() => {
+    first = run_command("ingest db -", input: start)
+    write_file("t", marked)
+    second = run_command("ingest db t t")
+    expect first.exit_code == 0 and second.exit_code == 0
+    expect first.stdout + second.stdout
+      == "5: ignored failure: a@2 succeeded after w@1 failed with -28\n"
+        + "15: ignored failure: optional@12 succeeded after a@11 failed with -62\n"
+
+    expect run_command("history db --tag a").stdout.lines() == [
+      "a@2 after=w@1 buffers=p optional completed=5 results=0 released=7",
+      "a@8 buffers=p optional completed=10 results=-62",
+      "a@11 completed=13 results=-62",
+    ]
+
+    expect run_command("status db").stdout.lines() == [
+      "events: 15",
+      "submissions: 7",
+      "in flight: 0",
+      "unmatched completions: 0",
+      "unmatched releases: 0",
+      "buffers: 1",
+      "buffers not free: 1",
+      "findings: 2",
+      "guessed matches: 0",
+      "failed completions: 3",
+    ]
+  })
+}
+
+test "a predecessor may be marked after it's named, but only once" with scenarios {
+  input = numbered(
+    "submit d after=x,y; submit x optional; complete x result=-95; complete y result=-2; "
+      + "complete d result=0; submit e optional optional"
+  )
+
+  with_tool(() => {
+    expect run_command("ingest db -", input: input) == CommandResult {
+      ..failure(3, "-:6: a submission may be marked optional only once"),
+      stdout: "5: ignored failure: d@1 succeeded after y@? failed with -2\n",
+    }
+
+    expect run_command("findings db --tag x") == CommandResult {}
+  })
+}
+
 // Compares all that the queries print, and their exit codes, with the model's, under every filter.
 fn expect_models_answers(steps: [model.Step]) {
   expect run_command("status db") == CommandResult { stdout: model.status(steps) }

@@ -84,7 +84,9 @@ pub fn findings(steps: [Step], only_tag: Tag? = none, only_buffer: Buffer? = non
           text.add("completed before {other.name}@{submission}\n")
         }
 
+        is_optional = start is some(begun) and steps[begun] is :submit(_, _, _, true)
         if earlier is some(first)
+            and not is_optional
             and result_of(steps[first]) is some(failure)
             and failure < 0
             and result is some(success)
