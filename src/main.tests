@@ -790,6 +790,19 @@ test "whatever fails, running the command again loses nothing and repeats nothin
   })
 }
 
+test "whatever fails, a mark that was saved by one run counts in the next" with scenarios {
+  with_tool(() => {
+    write_file("mark", "1 submit reserve optional\n")
+    write_file("all", append)
+    _ = simulate(() => run_command("ingest db mark all"))
+    power_loss()
+
+    expect run_command("ingest db all").exit_code == 0
+    expect run_command("findings db") == CommandResult { exit_code: 1, stdout: lost_write }
+    expect run_command("history db --failed") == CommandResult { stdout: failed_in_append }
+  })
+}
+
 test "a finding that was printed survives any failure" with scenarios {
   with_tool(() => {
     printed = simulate(() => run_command("ingest db first second")).stdout

@@ -1,7 +1,7 @@
 #!/bin/sh
 # Runs the built program, $PROGRAM, on a long trace, kills it partway and resumes it. It also tries
-# a line that's longer than a chunk, many operations with one tag, and many completions of one
-# operation. It runs in an empty folder.
+# a line that's longer than a chunk, many operations with one tag, many completions of one
+# operation, and many optional operations. It runs in an empty folder.
 set -eu
 
 # This is modest, because a development build checks all of an IdMap at each addition to it.
@@ -140,6 +140,25 @@ awk 'BEGIN {
   print "-105"
 }' > expected
 "$PROGRAM" history one-operation --failed | cut -d ' ' -f 3- | cmp - expected
+
+# Each append's reservation is optional and fails, and only the write of the 7th is lost.
+appends=$((sends / 5))
+awk -v appends="$appends" 'BEGIN {
+  for (i = 1; i <= appends; i++) {
+    printf "%d submit reserve optional\n", ++n
+    printf "%d submit write after=reserve\n", ++n
+    printf "%d submit flush after=write,reserve\n", ++n
+    printf "%d complete reserve result=-95\n", ++n
+    printf "%d complete write result=%d\n", ++n, i == 7 ? -5 : 4096
+    printf "%d complete flush result=0\n", ++n
+  }
+}' > appends
+lost="42: ignored failure: flush@39 succeeded after write@38 failed with -5"
+expect_same "$("$PROGRAM" ingest best-effort appends appends)" "$lost"
+findings best-effort
+expect_same "$(cat found)" "$lost"
+expect_same "$(count best-effort 'failed completions')" $((appends + 1))
+expect_same "$("$PROGRAM" history best-effort --failed | grep -c ' optional completed=')" "$appends"
 
 # Output that can't be written is a failure like any other.
 if [ -w /dev/full ]; then
