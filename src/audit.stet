@@ -144,14 +144,18 @@ pub proof fn no_reused_tag_hides_a_finding(
 }
 
 // The harm is that a flush passes as clean though its write failed. So this starts from what the
-// two lines say, and not from what the history kept of them.
+// lines say, and not from what the history kept of them. The only excuse is the word `optional` on
+// the line that submitted the write, if there was one, and that excuses no early completion.
 pub proof fn no_success_hides_a_failure(
   history: History,
+  submitted: Event?,
   failure: Event,
   success: Event,
   finding: Finding,
 ) {
   require history.has_event(failure) and history.has_event(success)
+  require if submitted is some(line) { history.has_event(line) }
+  require history.operations.get(finding.other)?.submitted == submitted?.number
   require history.operations.get(finding.other)?.completed == failure.number
   require history.operations.get(finding.operation) is some(operation)
     and operation.completed == success.number
@@ -168,7 +172,20 @@ pub proof fn no_success_hides_a_failure(
 
   require success.action is :complete(said) and said.result is some(number) and number >= 0
   require finding.event == success.number
-  claim finding.is_true_of(history)
+
+  spec is_excused = submitted is some(line) and says_optional(line)
+  claim if not is_excused or finding.kind is :early_completion { finding.is_true_of(history) }
+}
+
+// The harm is that failures which the recorder expects bury the one that matters.
+pub proof fn no_optional_failure_is_reported(history: History, line: Event, finding: Finding) {
+  require history.has_event(line) and says_optional(line)
+  require history.operations.get(finding.other)?.submitted == line.number
+  claim if finding.is_true_of(history) { finding.kind is not :ignored_failure(_) }
+}
+
+spec fn says_optional(line: Event) -> Bool {
+  line.action is :submit(submission) and submission.is_optional
 }
 
 // True if it was submitted before the event, and no other with its tag started in between.
