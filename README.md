@@ -42,7 +42,7 @@ Give a store a folder of its own, since it uses the names `trace.*` and `event-c
 ## The trace format
 Each line is an event, a comment that begins with `#`, or blank.
 
-    NUMBER submit TAG [after=TAG,...] [buffers=NAME,...]
+    NUMBER submit TAG [after=TAG,...] [buffers=NAME,...] [optional]
     NUMBER complete TAG [result=R] [more]
     NUMBER release TAG
 
@@ -50,14 +50,16 @@ Each line is an event, a comment that begins with `#`, or blank.
   any two lines, and the files may overlap.
 - Tags and buffer names are printable ASCII, with no space, comma or equals sign. They're compared
   as text, so `0x10` isn't `16`.
+- `optional` comes anywhere among a submission's fields, at most once and with no value. A tag or a
+  buffer may still be named `optional`.
 - `result=` and `more` come in either order, each at most once. R is decimal digits with an optional
   minus, from -2147483648 to 2147483647.
 - `release` is the kernel's notice for all of an operation's buffers.
 - A tag can be used again. `complete` and `release` go to the oldest operation with that tag that
   waits for one. `after` means the newest, or if there's none yet, the first to come.
 - Ingestion stops at a malformed line, a gap in the numbers, or an event that differs from the one
-  that the store has under its number, even by leaving a field out. The events before that line are
-  kept.
+  that the store has under its number, even by adding a field or leaving one out. The events before
+  that line are kept.
 - A last line with no newline may be half written, so it's left for a later run, unless it's blank
   or a comment. `ingest` warns, reads any later files, and exits with 4.
 - `--finished` says that none of the inputs will grow, standard input included. The last line of
@@ -68,7 +70,7 @@ Each line is an event, a comment that begins with `#`, or blank.
 ## Results
 A completion *failed* if its result is negative, and *succeeded* if it's 0 or more. With no result,
 it did neither. When an operation's first completion succeeds, it's reported once for each declared
-predecessor whose first completion came earlier and failed:
+predecessor that isn't optional, and whose first completion came earlier and failed:
 
     $ cat lost.trace
     1 submit write
@@ -80,6 +82,31 @@ predecessor whose first completion came earlier and failed:
 
 A predecessor that fails only afterwards gives just an early completion, which is reported whatever
 its result. Neither a result nor `more` frees a buffer.
+
+## Optional operations
+Mark a submission `optional` if it's only best effort, as when space is reserved before a write. Its
+failure is then never reported as ignored, while other predecessors count as usual:
+
+    $ cat append.trace
+    1 submit reserve optional
+    2 submit write after=reserve
+    3 submit flush after=write,reserve
+    4 complete reserve result=-95
+    5 complete write result=-5
+    6 complete flush result=0
+    $ ./ring-audit ingest append append.trace
+    6: ignored failure: flush@3 succeeded after write@2 failed with -5
+    $ ./ring-audit history append --failed
+    reserve@1 optional completed=4 results=-95
+    write@2 after=reserve@1 completed=5 results=-5
+
+- The mark belongs to that one submission, and not to its tag. An operation with no submission never
+  has it.
+- An optional operation's failures still show in `history --failed`, and count in `status`.
+- It's still reported if it succeeds after an ordinary predecessor failed.
+- **The mark doesn't excuse a wrong order.** An operation that completes before an optional
+  predecessor is still reported as early, and one that takes its buffer before the release notice is
+  still reported for that.
 
 ## Several completions
 A completion with `more` leaves its submission in flight, as for a multishot receive, and the first
@@ -125,9 +152,11 @@ These are proved of the history in memory, for every sequence of parsed events:
 - Each name in `after` is linked to the newest earlier operation with that tag, or if there was
   none, to the first that comes. A completion that matched nothing counts as an operation here.
 - An operation is reported as early exactly when one of those predecessors has no completion before
-  the operation's first.
+  the operation's first, even if that one is optional.
+- An operation is optional exactly when its own submission said so.
 - An ignored failure is reported exactly when an operation's first completion succeeded and the
-  first completion of one of those predecessors had already failed, and it holds that result.
+  first completion of one of those predecessors had already failed, unless that predecessor is
+  optional. It holds that result.
 - A release notice goes to the oldest operation with its tag that still holds buffers, if any does.
 - A buffer that has been used is free only after a release notice for its latest use, and a
   submission is reported exactly when it takes a buffer that isn't. No operation has a buffer taken
@@ -148,8 +177,8 @@ These are proved of each chunk of lines, taking the parser's reading of a line a
   conflicts, and its counts of lines and of repeated events are right.
 - Once a chunk has been accepted, its events stay in the history, and applying it again changes
   nothing and yields nothing to save.
-- Lines that are accepted give the very same history, with its results and `more`, wherever they're
-  split into chunks.
+- Lines that are accepted give the very same history, with its results, `more` and `optional`,
+  wherever they're split into chunks.
 - A chunk is accepted without its last newline exactly when it's accepted with it, and then gives
   the very same history.
 - The lines kept for saving are those of the events that were added, each once and in order.
