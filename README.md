@@ -146,46 +146,49 @@ and a query about 6, with 1.7 GB of memory. So give a long trace's files to one 
 them to it, rather than running it for each.
 
 ## What's proved, and what's tested
-These are proved of the history in memory, for every sequence of parsed events:
+The proofs take the parser's reading of each line as given, and stop before anything is printed.
+
+These are proved of the history in memory, for every sequence of events:
 - A completion is matched to at most one submission, which is earlier and has its tag, and never
   to one that has ended. If any with that tag haven't ended, it's matched to the oldest.
-- Each name in `after` is linked to the newest earlier operation with that tag, or if there was
-  none, to the first that comes. A completion that matched nothing counts as an operation here.
-- An operation is reported as early exactly when one of those predecessors has no completion before
-  the operation's first, even if that one is optional.
+- Each name in `after` means the newest earlier operation with that tag, or if there was none, the
+  first that comes. A completion that matched nothing counts as an operation here.
+- An operation's first completion is reported as early exactly when one of those predecessors has no
+  completion yet, even if that one is optional.
 - An operation is optional exactly when its own submission said so.
 - An ignored failure is reported exactly when an operation's first completion succeeded and the
   first completion of one of those predecessors had already failed, unless that predecessor is
-  optional. It holds that result.
+  optional. The finding gives the result that the predecessor failed with.
 - A release notice goes to the oldest operation with its tag that still holds buffers, if any does.
 - A buffer that has been used is free only after a release notice for its latest use, and a
-  submission is reported exactly when it takes a buffer that isn't. No operation has a buffer taken
-  from it before its release without a finding that names it.
-- A new event is recorded as a guessed match exactly when two or more submissions could have taken
-  it, as defined above. An event that's repeated or refused records none.
-- Each finding holds both of its operations, and a query by tag or buffer selects exactly the
+  submission is reported exactly when it takes a buffer that isn't free. If an operation's buffer is
+  taken before its release, some finding names that operation and the buffer.
+- A new event counts as a guessed match exactly when two or more submissions could have taken it. An
+  event that's repeated or refused adds no guess.
+- Each finding names both of its operations, and a query by tag or buffer selects exactly the
   findings that involve it. They're in order of event, and then of the predecessor's or the
   buffer's name, and none is listed twice.
-- Every id that links events, operations, tags and buffers resolves.
+- Every operation, tag and buffer that an event or a finding refers to is in the history.
 
-When a tag is used again, these rules may pick another operation than the recorder meant, which can
-hide a finding or cause one. NOTES.md has examples.
+These rules may pick another operation than the recorder meant, when a tag is used again or a
+completion matches nothing. That can hide a finding or cause one. NOTES.md and REVIEWS.md have
+examples.
 
-These are proved of each chunk of lines, taking the parser's reading of a line as given:
+`ingest` reads and saves its input in *chunks*, which are runs of whole lines. These are proved of
+each chunk:
 - A chunk is accepted if its new events are the next ones, in order, and its other lines are blank,
   comments or events that the history had. It stops only at a line that's malformed, leaves a gap or
   conflicts, and its counts of lines and of repeated events are right.
-- Once a chunk has been accepted, its events stay in the history, and applying it again changes
-  nothing and yields nothing to save.
-- Lines that are accepted give the very same history, with its results, `more` and `optional`,
-  wherever they're split into chunks.
-- A chunk is accepted without its last newline exactly when it's accepted with it, and then gives
-  the very same history.
-- The lines kept for saving are those of the events that were added, each once and in order.
-  Replaying them on the earlier history gives the very same history, even if the chunk was refused
-  partway.
-- The store reports a chunk as added only after the log has accepted exactly those lines, as one
-  record. That the log gives its records back after a crash is only tested here.
+- Once a chunk has been accepted, its events stay in the history. Ingesting it again changes nothing
+  and adds nothing to the log.
+- Accepted lines give the same history, with its results, `more` and `optional`, wherever they're
+  split into chunks.
+- A last line that's taken without its newline, as with `--finished`, is accepted exactly when it
+  would be with one, and gives the same history.
+- The lines that are saved are those of the new events, each once and in order. Replaying them
+  rebuilds the same history, even if the chunk was refused partway.
+- A chunk counts as ingested only after the log has accepted exactly those lines, as one record.
+  Reading the log back, as every command does when it starts, is only tested.
 
 The rest is only tested:
 - **Parsing,** on examples, on generated submissions and results, and on every byte in a name. All
