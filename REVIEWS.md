@@ -52,3 +52,55 @@ are numbered from 1. In 2 to 7, `findings` prints nothing, gives no warning and 
 8. **The first of a chain under one tag depends on itself.** `submit log after=log; complete log`
    gives `2: early completion: log@1 completed before log@1`, which names one operation twice. Later
    ones depend on the one before, so a recorder has to leave `after` off the first.
+
+## 2027-01-07, a second review, of commit e2c671c
+**No bug found.** This one looked where the first didn't.
+
+### What was tried, on the built program
+- **Power loss.** 3,000 stores were rebuilt from an ingestion's recorded writes and syncs, with a
+  random choice of the sectors that weren't synced. They came three in a row, so some fell during a
+  recovery. None lost what was reported as ingested, and each series resumed to the same history.
+- **Failing system calls.** About 3,900 runs had an I/O error, a full disk, an interruption or a
+  kill at one file operation, reads included. They used new, clean, killed and recovered stores.
+  None lost a reported event or gave a wrong answer.
+- **Damage by the sector,** zeroed, dropped or doubled. Each store was refused, or lost only a chunk
+  that had never been reported as ingested.
+- **Older versions.** 300 stores were each written in turn by the last three versions and this one,
+  and answered as if this one had written it all. On 3 million events, memory is the same as before
+  `optional`, and times are close (ingestion 1.6 seconds in both, `findings` 1.3 against 1.1).
+- **Streams.** Closed and non-blocking standard streams, a terminal, a socket that's reset, a reader
+  that stalls, a pipe that's idle for 70 seconds, a file that grows while it's read, and signals.
+- **Names.** Odd paths for the store, tags that look like options, and traces named `trace.0` and
+  `trace.1` in a new store's folder, which were refused and left unharmed.
+- **Shapes of work.** 20,000 files in one `ingest`, 1,500 runs on one store, pipes, 2 million
+  findings, and a million tags that are addresses or differ only in the middle. None was slow.
+
+### For the owner to decide
+These go on from the list above. None breaks a rule of README.md or NOTES.md. They use this trace,
+whose last event is an ignored failure:
+
+    1 submit w
+    2 submit f after=w
+    3 complete w result=-5
+    4 complete f result=0
+
+9. **`findings` doesn't know that an ingestion stopped short.** Without the last newline, `ingest`
+   exits with 4, and without line 3 it exits with 3. In both cases `findings` then prints nothing,
+   gives no warning and exits with 0. Whoever sees only the query takes the trace for clean.
+10. **`ingest` may never print a finding.** If it's killed just after it writes the chunk, or its
+    output can't be written, running it again says `0 new events, 4 already ingested` and exits with
+    0. Only `findings` shows event 4. Should `ingest` end by saying how many findings the store has?
+11. **A wrong `--finished` can't be undone.** If the file is cut after `4 complete f`,
+    `ingest --finished` and `findings` both exit with 0 and report nothing. The whole file is then
+    refused with `event 4 differs`, so the trace has to go in a new store.
+12. **`ingest` doesn't say that a store has lost events.** With events 3 and 4 cut from the log,
+    ingesting lines 1 and 2 exits with 0 and mentions only a torn end. Event 5 gets
+    `expected event 3, but found event 5`, as if the trace were at fault. A different event 3, with
+    `result=0`, is accepted along with event 4, and `findings` then passes the store as clean.
+13. **A comment can swallow events.** If one file ends in `# end of run 1` with no newline, and the
+    next holds only event 4, `cat one two | ring-audit ingest STORE - --finished` leaves that event
+    out and exits with 0. A later event would show the gap. A trace that begins with a comment and
+    ends its lines with a carriage return alone is all one comment: 0 events, and exit code 0.
+14. **An older version calls a sound store damaged.** Given a store with an `optional` submission,
+    the version before that word says `this store is damaged, so ingest the trace into a new one`.
+    It changes nothing, but a user who believes it may delete the store. No page covers this.
