@@ -467,6 +467,39 @@ test "a finding that a dropped notice causes comes with a warning" with scenario
   })
 }
 
+test "completions that match nothing can't pass for a clean trace" with scenarios {
+  input = numbered("submit 0x10; submit 0x20 after=0x10; complete 32; complete 16")
+  warning = "ring-audit: warning: 2 unmatched completions, the first at event 3 (tag 32)\n"
+  with_tool(() => {
+    expect run_command("ingest db -", input: input)
+      == CommandResult { stderr: "-: 4 new events, 0 already ingested\n" + warning }
+    expect run_command("findings db") == CommandResult { stderr: warning }
+  })
+}
+
+const failed_write = """
+  1 submit w
+  2 submit f after=w
+  3 complete w result=-5
+  4 complete f result=0
+
+  """
+
+const ignored_line = "4: ignored failure: f@2 succeeded after w@1 failed with -5\n"
+
+test "a stray completion that hides a failure comes with a warning" with scenarios {
+  input = failed_write + numbered("complete w result=0; submit g after=w; complete g result=0", 5)
+  warning = "ring-audit: warning: 1 unmatched completion, the first at event 5 (tag w)\n"
+  with_tool(() => {
+    expect run_command("ingest db -", input: input) == CommandResult {
+      stdout: ignored_line,
+      stderr: "-: 7 new events, 0 already ingested\n" + warning,
+    }
+
+    expect run_command("findings db --tag g") == CommandResult { stderr: warning }
+  })
+}
+
 test "a flush that succeeds after its write failed is reported, and a repeat can't drop its result"
     with scenarios {
   input = numbered(
