@@ -286,12 +286,12 @@ test "what's reported doesn't depend on how the input arrives" (
     exit_code = process.wait_for_exit(1s) else panic("the input has ended")
 
     expect process.stdout() == model.findings(steps)
-    warning = model.warning(steps)
+    warnings = model.warnings(steps)
     expect (exit_code, process.stderr())
       == if is_refused {
-        (3, "ring-audit: -:48: expected event 31, but found event 32\n" + warning)
+        (3, "ring-audit: -:48: expected event 31, but found event 32\n" + warnings)
       } else {
-        (0, "-: 30 new events, 15 already ingested\n" + warning)
+        (0, "-: 30 new events, 15 already ingested\n" + warnings)
       }
   })
 }
@@ -734,22 +734,22 @@ fn expect_filtered_answers(steps: [model.Step], tag: model.Tag?, buffer: model.B
   history = run_command("history db{filter}")
   failed = run_command("history db --failed{filter}")
   findings = run_command("findings db{filter}")
-  warning = model.warning(steps)
+  warnings = model.warnings(steps)
 
   if tag is some(name) and not model.mentions_tag(steps, name) {
     expect history == failure(2, "the history has no tag named {name.name}")
     expect failed == history
-    expect findings == CommandResult { ..history, stderr: warning + history.stderr }
+    expect findings == CommandResult { ..history, stderr: warnings + history.stderr }
   } else if buffer is some(name) and model.last_use_of(steps, name) is none {
     expect history == failure(2, "the history has no buffer named {name.name}")
     expect failed == history
-    expect findings == CommandResult { ..history, stderr: warning + history.stderr }
+    expect findings == CommandResult { ..history, stderr: warnings + history.stderr }
   } else {
     expect history == CommandResult { stdout: model.history(steps, tag, buffer) }
     expect failed == CommandResult { stdout: model.history(steps, tag, buffer, only_failed: true) }
     stdout = model.findings(steps, tag, buffer)
     exit_code = if stdout.is_empty() { 0 } else { 1 }
-    expect findings == CommandResult { exit_code, stdout, stderr: warning }
+    expect findings == CommandResult { exit_code, stdout, stderr: warnings }
   }
 }
 
@@ -775,11 +775,16 @@ test "overlapping chunks give the model's answers, under every filter" (
       summary =
         "{added.with_noun("new event", "new events")}, {end - start - added} already ingested"
       stdout = model.findings(steps[..done + added])[model.findings(steps[..done]).size..]
-      expect run_command("ingest db -", input: model.lines(steps, start, end))
-        == CommandResult { stdout, stderr: "-: {summary}\n" + model.warning(steps[..done + added]) }
+      expect run_command("ingest db -", input: model.lines(steps, start, end)) == CommandResult {
+        stdout,
+        stderr: "-: {summary}\n" + model.warnings(steps[..done + added]),
+      }
 
       done += added
-      expect run_command("findings db").stdout == model.findings(steps[..done])
+      findings = run_command("findings db")
+      expect findings.stdout == model.findings(steps[..done])
+      expect findings.stderr.contains("unmatched completion")
+        == not run_command("status db").stdout.contains("unmatched completions: 0\n")
     }
 
     expect run_command("ingest db -", input: model.lines(steps, done, steps.size)).exit_code == 0

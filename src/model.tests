@@ -193,14 +193,14 @@ fn completion_details(steps: [Step], start: Int) -> Text {
 
 // What `status` should print.
 pub fn status(steps: [Step]) -> Text {
-  var submissions = 0, in_flight = 0, unmatched_completions = 0, unmatched_releases = 0
+  var submissions = 0, in_flight = 0, unmatched_releases = 0
   for at, step in steps {
     match step {
       :submit(_, _, _, _) => {
         submissions += 1
         if not has_ended(steps, at) { in_flight += 1 }
       }
-      :complete(_, _, _) => if completed_by(steps, at) is none { unmatched_completions += 1 }
+      :complete(_, _, _) => {}
       :release(_) => if released_by(steps, at) is none { unmatched_releases += 1 }
     }
   }
@@ -210,7 +210,7 @@ pub fn status(steps: [Step]) -> Text {
     events: {steps.size}
     submissions: {submissions}
     in flight: {in_flight}
-    unmatched completions: {unmatched_completions}
+    unmatched completions: {unmatched_completions(steps).size}
     unmatched releases: {unmatched_releases}
     buffers: {last_uses.size}
     buffers not free: {last_uses.count(at => not is_released(steps, at))}
@@ -221,13 +221,29 @@ pub fn status(steps: [Step]) -> Text {
     """
 }
 
-// What `findings` and `ingest` should say of guessed matches, on standard error.
-pub fn warning(steps: [Step]) -> Text {
-  guessed = guessed_matches(steps)
-  (at, tag) = guessed.first() else return ""
-  ending = if guessed.size > 1 { "es" } else { "" }
-  "ring-audit: warning: {guessed.size} guessed match{ending}, "
+// What `findings` and `ingest` should warn of, on standard error.
+pub fn warnings(steps: [Step]) -> Text {
+  warning(guessed_matches(steps), "guessed match", "es")
+    + warning(unmatched_completions(steps), "unmatched completion", "s")
+}
+
+fn warning(found: [(Int, Tag)], noun: Str, plural_ending: Str) -> Text {
+  (at, tag) = found.first() else return ""
+  ending = if found.size > 1 { plural_ending } else { "" }
+  "ring-audit: warning: {found.size} {noun}{ending}, "
     + "the first at event {at + 1} (tag {tag.name})\n"
+}
+
+// The completions that no submission could take, each with its tag.
+fn unmatched_completions(steps: [Step]) -> List<(Int, Tag)> {
+  var unmatched = List<(Int, Tag)>()
+  for at, step in steps {
+    if step is :complete(tag, _, _) and completed_by(steps, at) is none {
+      unmatched.push((at, tag))
+    }
+  }
+
+  unmatched
 }
 
 // The steps that two or more submissions could have taken, each with its tag.
