@@ -29,6 +29,8 @@
     submitted as `optional`. It names both.
 11. Results, `more` and `optional` give the same answers however the trace was split, repeated or
     resumed.
+12. `findings` warns of unmatched completions exactly when `status` counts any, however the trace
+    was split, repeated or resumed.
 
 ## Other rules
 - The trace format is the one in README.md. Its events are numbered from 1, because nothing else
@@ -48,10 +50,11 @@
     the second `b` isn't, since its `after` means the first `a`. This isn't counted as a guess.
 - A completion is a guessed match if two or more submissions with its tag haven't ended. A release
   notice is one if two or more still hold buffers, whether or not they've ended.
-- `status` counts the guessed matches. If the store has any, `findings` warns once, and so does an
-  `ingest` that ends with 0, 3 or 4. The warning changes no exit code and no standard output.
-- `findings` gives that warning before anything else, so it comes under any filter, even an unknown
-  name, and when the output is cut short. Its count is in plain digits, as in `status`.
+- `status` counts the guessed matches and the unmatched completions. For each kind that the store
+  has, in that order, `findings` warns once, and so does an `ingest` that ends with 0, 3 or 4. The
+  warnings change no exit code and no standard output. An unmatched release notice brings none.
+- `findings` gives those warnings before anything else, so they come under any filter, even an
+  unknown name, and when the output is cut short. Their counts are in plain digits, as in `status`.
 - Every buffer is a zero-copy buffer, which only a release notice frees. A recorder leaves other
   buffers out, or writes the notice itself when the operation completes. No result frees a buffer,
   not even a failure.

@@ -137,6 +137,17 @@ An `after` that was meant for a later operation with a reused tag can't be told 
 taken to mean the earlier one, and is **not** counted or warned of. A new tag for each operation
 rules out both kinds of guess.
 
+## Unmatched completions
+A completion is *unmatched* if no submission with its tag is in flight. It isn't a finding, but it
+can hide one. If a recorder submits `0x10` and completes `16`, that operation's dependencies are
+never checked. And after a stray second completion of a failed write, `after` means the stray one,
+so the failure is missed.
+
+`status` counts them. They bring a warning on the same occasions as guessed matches, and after that
+one. It changes no exit code.
+
+    ring-audit: warning: 2 unmatched completions, the first at event 3 (tag 32)
+
 ## Size and speed
 The store is a log of the ingested lines, with a count of them that shows if the log has been cut
 short. Each command rebuilds the indexed history from the log, in memory.

@@ -436,6 +436,10 @@ pub fn Operation.awaits_completion(self) -> Bool {
   @completed is none or (@has_more and @submitted is not none)
 }
 
+pub fn Operation.unmatched_completion(self) -> EventNumber? {
+  if @submitted is none { @completed } else { none }
+}
+
 pub fn Operation.awaits_release(self) -> Bool { not @buffer_uses.is_empty() and @released is none }
 
 // True if it has been named as a predecessor, and nothing else is known of it.

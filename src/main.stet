@@ -75,7 +75,7 @@ fn run(command: Command) -> u8 {
 fn ingest_traces(folder: Path, traces: [cli.FileOrDash], is_finished: Bool) -> u8 {
   var opened = store.open(folder)
   exit_code = add_traces(edit opened, traces, is_finished)
-  report.warn_of_guessed_matches(opened.history)
+  report.warn_of_doubtful_events(opened.history)
   exit_code
 }
 
@@ -102,7 +102,7 @@ fn add_traces(edit opened: Store, traces: [cli.FileOrDash], is_finished: Bool) -
 
 fn list_findings(history: History, filter: Filter) -> u8 {
   // This comes first, since a closed pipe ends the program.
-  report.warn_of_guessed_matches(history)
+  report.warn_of_doubtful_events(history)
 
   findings = query.findings(history, filter)
   report.print_findings(history, findings)

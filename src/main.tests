@@ -477,6 +477,16 @@ test "completions that match nothing can't pass for a clean trace" with scenario
   })
 }
 
+test "the first unmatched completion is the earliest, and not the first to be named"
+    with scenarios {
+  input = numbered("submit c after=b; complete a" + "; complete b".repeat(1000))
+  with_tool(() => {
+    expect run_command("ingest db -", input: input).exit_code == 0
+    expect run_command("findings db").stderr
+      == "ring-audit: warning: 1001 unmatched completions, the first at event 2 (tag a)\n"
+  })
+}
+
 const failed_write = """
   1 submit w
   2 submit f after=w
@@ -538,16 +548,19 @@ test "one event's findings are in order of the predecessor's name, whatever thei
     """
 
   after_a = "9: ignored failure: d@3 succeeded after a@1 failed with -28\n"
+  warning = "ring-audit: warning: 1 unmatched completion, the first at event 8 (tag c)\n"
   with_tool(() => {
     expect run_command("ingest db -", input: input) == CommandResult {
-      ..failure(3, "-:14: expected a result from -2147483648 to 2147483647"),
+      exit_code: 3,
+      stderr: "ring-audit: -:14: expected a result from -2147483648 to 2147483647\n" + warning,
       stdout: after_a
         + "9: early completion: d@3 completed before b@2\n"
         + "9: ignored failure: d@3 succeeded after c@? failed with -2147483648\n"
         + "12: early completion: h@6 completed before b@2\n",
     }
 
-    expect run_command("findings db --tag a") == CommandResult { exit_code: 1, stdout: after_a }
+    expect run_command("findings db --tag a")
+      == CommandResult { exit_code: 1, stdout: after_a, stderr: warning }
   })
 }
 
@@ -580,7 +593,10 @@ test "an operation keeps all its completions, wherever the trace was split and r
     second = run_command("ingest db t t")
     expect first.exit_code == 0 and second.exit_code == 0
     expect first.stdout + second.stdout == "4: early completion: recv@2 completed before open@1\n"
-    expect second.stderr.ends_with("1 guessed match, the first at event 8 (tag recv)\n")
+    expect second.stderr.lines()[2..] == [
+      "ring-audit: warning: 1 guessed match, the first at event 8 (tag recv)",
+      "ring-audit: warning: 2 unmatched completions, the first at event 12 (tag z)",
+    ]
 
     expect run_command("history db").stdout
       == "open@1 completed=6\n"
@@ -707,13 +723,15 @@ test "a predecessor may be marked after it's named, but only once" with scenario
       + "complete d result=0; submit e optional optional"
   )
 
+  warning = "ring-audit: warning: 1 unmatched completion, the first at event 4 (tag y)\n"
   with_tool(() => {
     expect run_command("ingest db -", input: input) == CommandResult {
-      ..failure(3, "-:6: a submission may be marked optional only once"),
+      exit_code: 3,
+      stderr: "ring-audit: -:6: a submission may be marked optional only once\n" + warning,
       stdout: "5: ignored failure: d@1 succeeded after y@? failed with -2\n",
     }
 
-    expect run_command("findings db --tag x") == CommandResult {}
+    expect run_command("findings db --tag x") == CommandResult { stderr: warning }
   })
 }
 

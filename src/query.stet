@@ -5,6 +5,7 @@ import cli
 import idmap { Id }
 import ./audit { Finding }
 import ./history { Buffer, History, Operation, Tag }
+import ./trace { EventNumber }
 
 pub data Filter {
   tag: Text?,     // only those that involve this tag
@@ -124,13 +125,30 @@ pub fn has_failed(history: History, id: Id<Operation>) -> Bool {
   history.completions_of(id).any(event => history.completion_at(event).failure() is not none)
 }
 
+// Returns the completions that matched no submission, in no set order.
+pub fn unmatched_completions(history: History) -> List<EventNumber> {
+  claim every event in result { event < history.next_number() }
+  claim every at, entry in history.entries {
+    result.has(at + 1)
+      == (entry is :completion(id) | :later_completion(id)
+        and history.operations.at(id).submitted is none)
+  }
+
+  all = history.operations.values
+  prove every at in 0..all.size {
+    history.operations.get(history.operations.id_at(at)) == all[at]
+  }
+
+  all.filter_map(each => each.unmatched_completion())
+}
+
 pub fn totals(history: History) -> Totals {
   all = history.operations.values
   Totals {
     events: history.entries.size,
     submissions: all.count(each => each.submitted is not none),
     in_flight: all.count(each => each.submitted is not none and each.awaits_completion()),
-    unmatched_completions: all.count(each => each.submitted is none and each.completed is not none),
+    unmatched_completions: unmatched_completions(history).size,
     unmatched_releases: history.entries.count(entry => entry is :unmatched_release(_)),
     buffers: history.buffers.by_id.size(),
     held_buffers: history.buffers.by_id.ids().count(buffer => not history.is_free(buffer)),

@@ -98,12 +98,25 @@ pub fn print_totals(totals: Totals) {
   io.with_stdout(add => add(text))
 }
 
-pub fn warn_of_guessed_matches(history: History) {
-  first = history.guessed_matches.first() else return
-  count = history.guessed_matches.size
-  matches = if count == 1 { "1 guessed match" } else { "{count} guessed matches" }
+// Either kind of event can hide a finding or cause one.
+pub fn warn_of_doubtful_events(history: History) {
+  warn_of(history, history.guessed_matches, "guessed match", "guessed matches")
+  unmatched = query.unmatched_completions(history)
+  warn_of(history, unmatched, "unmatched completion", "unmatched completions")
+}
+
+fn warn_of(history: History, events: [EventNumber], singular: Str, plural: Str) {
+  proved require every event in events { event < history.next_number() }
+
+  first = events.min() else return
+  count = counted(events.size, singular, plural)
   tag = history.tag_at(first)
-  io.print_error("ring-audit: warning: {matches}, the first at event {first} (tag {tag})")
+  io.print_error("ring-audit: warning: {count}, the first at event {first} (tag {tag})")
+}
+
+// Unlike `with_noun`, this puts no commas in the number.
+fn counted(count: Int, singular: Str, plural: Str) -> Text {
+  "{count} {if count == 1 { singular } else { plural }}"
 }
 
 pub fn refusal_message(refusal: Refusal) -> Text {
