@@ -961,6 +961,86 @@ test "a log that has lost its end is refused until the trace is ingested again" 
   })
 }
 
+fn lost_warning(first: Int, last: Int) -> Text {
+  "ring-audit: warning: this store has lost events {first} to {last}, "
+    + "so what replaces them can't be compared\n"
+}
+
+// Leaves out what the log says of its own repairs.
+fn run_ingest(arguments: Str, input: Str = "") -> CommandResult {
+  result = run_command("ingest {arguments}", input: input)
+  lines = result.stderr.lines().filter(line => not line.starts_with("journal: "))
+  CommandResult { ..result, stderr: lines.map(line => "{line}\n").join("") }
+}
+
+// Leaves db with only the first two events of `failed_write`.
+fn lose_two_events() {
+  write_file("start", numbered("submit w; submit f after=w"))
+  expect run_command("ingest db start -", input: failed_write).exit_code == 0
+  cut_log_at("3 complete")
+}
+
+test "ingest says that a store has lost events, and fails while any are still lost" with scenarios {
+  (input, stderr, first_lost) = each(
+    ("1 submit w\n2 submit f after=w\n", "-: 0 new events, 2 already ingested\n", 3),
+    ("5 submit g\n", "ring-audit: -:1: expected event 3, but found event 5\n", 3),
+    ("3 complete x\n4 comp", "-: 1 new event, 0 already ingested\n" + line_left("-"), 4),
+  )
+
+  with_tool(() => {
+    lose_two_events()
+    refusal = lost(first_lost, 4)
+    expect run_ingest("db -", input)
+      == CommandResult { ..refusal, stderr: lost_warning(3, 4) + stderr + refusal.stderr }
+    expect run_command("findings db") == refusal
+  })
+}
+
+test "what's still lost is named even if a later trace can't be read" with scenarios {
+  with_tool(() => {
+    lose_two_events()
+    expect run_ingest("db - typo", "3 complete w\n") == CommandResult {
+      exit_code: 2,
+      stderr: lost_warning(3, 4)
+        + "-: 1 new event, 0 already ingested\n"
+        + "ring-audit: typo: no such file or folder\n"
+        + lost(4, 4).stderr,
+    }
+  })
+}
+
+test "ingest warns before it takes other events in place of the lost ones" with scenarios {
+  with_tool(() => {
+    lose_two_events()
+    process = start_command("ingest db -")
+    expect becomes_true(1s, () => process.stderr().ends_with(lost_warning(3, 4)))
+
+    process.type_text(numbered("complete w result=0; complete f result=0", 3))
+    process.close_input()
+    expect process.wait_for_exit(1s) == 0
+    expect process.stderr().ends_with(lost_warning(3, 4) + "-: 2 new events, 0 already ingested\n")
+    expect run_command("findings db") == CommandResult {}
+  })
+}
+
+test "a store whose log was emptied has lost all its events" with scenarios {
+  with_tool(() => {
+    expect run_command("ingest db -", input: failed_write).exit_code == 0
+    for name in ["db/trace.0", "db/trace.1"] { write_file(name, "") }
+
+    expect run_ingest("db -", "1 submit w\n2 submit f after=w\n8 submit x\n") == CommandResult {
+      exit_code: 2,
+      stderr: lost_warning(1, 4)
+        + "ring-audit: -:3: expected event 3, but found event 8\n"
+        + lost(3, 4).stderr,
+    }
+
+    result = run_ingest("db -", failed_write)
+    expect result.exit_code == 0 and result.stdout == ignored_line
+    expect result.stderr.starts_with(lost_warning(3, 4) + "-: 2 new events, 2 already ingested\n")
+  })
+}
+
 test "the loss of a single event is noticed" with scenarios {
   with_tool(() => {
     expect run_command("ingest db first -", input: "4 release last\n").exit_code == 0
