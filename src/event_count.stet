@@ -9,7 +9,7 @@ import io
 const file_name = "event-count"
 const file_size = 12  // the count, and then its checksum
 
-pub unique type EventCount { file: io.File, saved: u64 }
+pub unique type EventCount { file: io.File, pub readonly saved: u64 }
 
 // Creates the file if it's missing. Only the process that has the log open may call this.
 pub fn open(folder: Path) -> EventCount {

@@ -73,6 +73,11 @@ fn run(command: Command) -> u8 {
 }
 
 fn ingest_traces(folder: Path, traces: [cli.FileOrDash], is_finished: Bool) -> u8 {
+  // However the traces went, a store that's left with lost events is a failure.
+  claim if succeeds and result != exit_failed {
+    last add_traces(left, _, _) returned _ and left.is_whole()
+  }
+
   var opened = store.open(folder)
   exit_code = add_traces(edit opened, traces, is_finished)
   report.warn_of_doubtful_events(opened.history)

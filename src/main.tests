@@ -1041,6 +1041,48 @@ test "a store whose log was emptied has lost all its events" with scenarios {
   })
 }
 
+// The events that a query refuses db for having lost, if it does.
+fn events_that_queries_miss() -> (Int, Int)? {
+  stderr = run_command("status db").stderr
+  range = try stderr.strip_prefix("ring-audit: db: this store has lost events ")
+  [first, "to", last] = range.cut(',').0.words().list() else panic("the message names two events")
+  (try first.to_int(), try last.to_int())
+}
+
+test "wherever a log is cut, and whatever is ingested next, ingest and the queries agree on the loss" (
+  seed: u32,
+  cut: u16,
+  runs: [(u8, u8, u8); 3],
+) with scenarios {
+  steps = model.random_steps(seed, 12)
+  endings: List<Text> = ["", "13 comp", "malformed\n"]
+  with_tool(() => {
+    for end in [4, 8, 12] {
+      expect run_command("ingest db -", input: model.lines(steps, 0, end)).exit_code == 0
+    }
+
+    log = read_file_bytes("db/trace.0") else panic("the store has a log")
+    start = log.find_bytes("1 ") else panic("the log holds the trace's lines")
+    write_file("db/trace.0", log[..start + Int(cut) % (trailer_start(log) + 2 - start)])
+
+    for (skipped, size, ending) in runs {
+      from = Int(skipped) % 12
+      input = model.lines(steps, from, min(from + Int(size), 12)) + endings[ending % 3]
+      before = events_that_queries_miss()
+      result = run_ingest("db -", input)
+      after = events_that_queries_miss()
+
+      expect result.stderr.count("can't be compared") == if before is none { 0 } else { 1 }
+      if before is some((first, last)) {
+        expect result.stderr.starts_with(lost_warning(first, last))
+      }
+
+      expect (result.exit_code == 2) == (after is not none)
+      if after is some((first, last)) { expect result.stderr.ends_with(lost(first, last).stderr) }
+    }
+  })
+}
+
 test "the loss of a single event is noticed" with scenarios {
   with_tool(() => {
     expect run_command("ingest db first -", input: "4 release last\n").exit_code == 0

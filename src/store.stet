@@ -19,6 +19,9 @@ pub unique type Store { pub readonly history: History, log: wal.BlockingLog, cou
 // The log has fewer events than it once had.
 pub data LostEvents { found: Size, saved: u64 }
 
+// True if the history has every event that the store's count says was saved.
+pub spec fn Store.is_whole(self) -> Bool { @history.entries.size >= @count.saved }
+
 // Creates the folder and the log if they're missing. It accepts a log that has lost its end, since
 // ingesting the trace again is what mends that.
 pub fn open(folder: Path) -> Store {
