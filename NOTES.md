@@ -31,6 +31,7 @@
     resumed.
 12. `findings` warns of unmatched completions exactly when `status` counts any, however the trace
     was split, repeated or resumed.
+13. `ingest` never exits with 0 on a store that queries would then refuse for lost events.
 
 ## Other rules
 - The trace format is the one in README.md. Its events are numbered from 1, because nothing else
@@ -89,9 +90,12 @@
   sometimes after a clean run.
 - Any other cut, or damage that runs from the last chunk to the log's end, is a lost end. That's
   noticed by the store's file `event-count`, which is raised after each chunk is saved. `findings`,
-  `history` and `status` then refuse the store, and say which events are lost. `ingest` doesn't
-  refuse it, and takes the trace again from the first that's lost. To query what's left, remove
-  `event-count`.
+  `history` and `status` then refuse the store, and say which events are lost. To query what's
+  left, remove `event-count`.
+- An `ingest` that leaves events lost names them last, even after a refused line or a trace that
+  can't be read. It then exits with 2, so it gives none of the closing warnings. If the log itself
+  can't be written, it says only that. It reads the log just once, as it starts, so a cut that's
+  made while it runs may be noticed only by the next command.
 - A store with no `event-count` is accepted, since a power loss or an older version can leave a
   whole store without one.
 - A lost end is **not** noticed if `event-count` is missing, is damaged, or counts no more events

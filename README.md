@@ -37,6 +37,15 @@ the same `ingest` again. It prints only the findings of new events, and `finding
 follow a trace as it's written, use `tail -n +1 -f TRACE | ./ring-audit ingest STORE -`. One
 `ingest` can use a store at a time, and the other commands can run beside it.
 
+If a store's log has lost its end, as after an interrupted copy, the queries refuse it and name the
+lost events. Ingest the trace again to mend it. `ingest` can't tell whether it's given the same
+events, so it warns before it adds any:
+
+    ring-audit: warning: this store has lost events 3 to 4, so what replaces them can't be compared
+
+It keeps what it adds. If some are still lost as it ends, it names them, and exits with 2 in place
+of 0, 3 or 4.
+
 Give a store a folder of its own, since it uses the names `trace.*` and `event-count` there.
 
 ## The trace format

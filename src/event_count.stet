@@ -29,6 +29,8 @@ pub fn read(folder: Path) -> u64 {
 
 // The count never goes down, so a log that was cut short is noticed until it's whole again.
 pub fn EventCount.raise_to(edit self, events: Size) {
+  claim @saved >= old @saved
+
   count = u64(events)
   if count <= @saved { return }
   @file.write_at(0, concat([count.le_bytes(), checksum(count).le_bytes()]))

@@ -79,8 +79,15 @@ fn ingest_traces(folder: Path, traces: [cli.FileOrDash], is_finished: Bool) -> u
   }
 
   var opened = store.open(folder)
-  exit_code = add_traces(edit opened, traces, is_finished)
-  report.warn_of_doubtful_events(opened.history)
+  if opened.lost_events() is some(lost) { report.warn_of_lost_events(lost) }
+
+  // A failure of the log itself isn't caught, since it isn't known then which events the log has.
+  exit_code = add_traces(edit opened, traces, is_finished) catch io.Error(problem) {
+    report_error(exit_failed, problem.unquoted())
+  }
+
+  if opened.lost_events() is some(lost) { fail lost }
+  if exit_code != exit_failed { report.warn_of_doubtful_events(opened.history) }
   exit_code
 }
 

@@ -952,8 +952,8 @@ test "a log that has lost its end is refused until the trace is ingested again" 
     cut_log_at("2 submit")
     for command in reads { expect run_command(command) == lost(1, 6) }
 
-    expect run_command("ingest db second").exit_code == 3
-    expect run_command("ingest db first").exit_code == 0
+    expect run_command("ingest db second").exit_code == 2
+    expect run_command("ingest db first").exit_code == 2
     for command in reads { expect run_command(command) == lost(4, 6) }
 
     expect run_command("ingest db second").exit_code == 0
@@ -1062,8 +1062,7 @@ test "wherever a log is cut, and whatever is ingested next, ingest and the queri
     }
 
     log = read_file_bytes("db/trace.0") else panic("the store has a log")
-    start = log.find_bytes("1 ") else panic("the log holds the trace's lines")
-    write_file("db/trace.0", log[..start + Int(cut) % (trailer_start(log) + 2 - start)])
+    write_file("db/trace.0", log[..Int(cut) % (trailer_start(log) + 2)])
 
     for (skipped, size, ending) in runs {
       from = Int(skipped) % 12
@@ -1077,7 +1076,7 @@ test "wherever a log is cut, and whatever is ingested next, ingest and the queri
         expect result.stderr.starts_with(lost_warning(first, last))
       }
 
-      expect (result.exit_code == 2) == (after is not none)
+      expect (result.exit_code == 2) == (run_command("status db").exit_code == 2)
       if after is some((first, last)) { expect result.stderr.ends_with(lost(first, last).stderr) }
     }
   })

@@ -136,8 +136,14 @@ pub fn store_message(problem: error.Error) -> Text {
   }
 }
 
-pub fn lost_events_message(lost: LostEvents) -> Text {
-  "this store has lost events {lost.found + 1} to {lost.saved}, so ingest the trace again"
+pub fn lost_events_message(lost: LostEvents) -> Text { "{loss(lost)}, so ingest the trace again" }
+
+pub fn warn_of_lost_events(lost: LostEvents) {
+  io.print_error("ring-audit: warning: {loss(lost)}, so what replaces them can't be compared")
+}
+
+fn loss(lost: LostEvents) -> Text {
+  "this store has lost events {lost.found + 1} to {lost.saved}"
 }
 
 pub fn unknown_name_message(unknown: UnknownName) -> Text {

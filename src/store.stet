@@ -56,8 +56,15 @@ pub fn read(folder: Path) -> History {
     max_delay: 1s,
   )
 
-  if history.entries.size < saved { fail LostEvents { found: history.entries.size, saved } }
+  if events_missing_from(history, saved) is some(lost) { fail lost }
   history
+}
+
+pub fn Store.lost_events(self) -> LostEvents? { events_missing_from(@history, @count.saved) }
+
+fn events_missing_from(history: History, saved: u64) -> LostEvents? {
+  found = history.entries.size
+  if found < saved { LostEvents { found, saved } } else { none }
 }
 
 fn read_log(folder: Path) -> History {
