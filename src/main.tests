@@ -867,6 +867,20 @@ test "a finding that was printed survives any failure" with scenarios {
   })
 }
 
+test "an ingestion that resumes says that there's a finding, though it was never printed"
+    with scenarios {
+  with_tool(() => {
+    process = start_command("ingest db -")
+    process.close_output()
+    process.type_text(failed_write)
+    expect process.wait_for_exit(1s) == 141
+
+    expect run_ingest("db -", failed_write) == CommandResult {
+      stderr: "-: 0 new events, 4 already ingested\nring-audit: the store has 1 finding in all\n",
+    }
+  })
+}
+
 test "a chunk that can't be saved isn't reported as ingested" with scenarios {
   with_tool(() => {
     set_disk_fault(each(:full, :error))
