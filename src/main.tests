@@ -286,12 +286,12 @@ test "what's reported doesn't depend on how the input arrives" (
     exit_code = process.wait_for_exit(1s) else panic("the input has ended")
 
     expect process.stdout() == model.findings(steps)
-    warnings = model.warnings(steps)
+    closing = model.closing_lines(steps)
     expect (exit_code, process.stderr())
       == if is_refused {
-        (3, "ring-audit: -:48: expected event 31, but found event 32\n" + warnings)
+        (3, "ring-audit: -:48: expected event 31, but found event 32\n" + closing)
       } else {
-        (0, "-: 30 new events, 15 already ingested\n" + warnings)
+        (0, "-: 30 new events, 15 already ingested\n" + closing)
       }
   })
 }
@@ -795,7 +795,7 @@ test "overlapping chunks give the model's answers, under every filter" (
       stdout = model.findings(steps[..done + added])[model.findings(steps[..done]).size..]
       expect run_command("ingest db -", input: model.lines(steps, start, end)) == CommandResult {
         stdout,
-        stderr: "-: {summary}\n" + model.warnings(steps[..done + added]),
+        stderr: "-: {summary}\n" + model.closing_lines(steps[..done + added]),
       }
 
       done += added
@@ -878,6 +878,19 @@ test "an ingestion that resumes says that there's a finding, though it was never
     expect run_ingest("db -", failed_write) == CommandResult {
       stderr: "-: 0 new events, 4 already ingested\nring-audit: the store has 1 finding in all\n",
     }
+  })
+}
+
+test "whatever fails, the next ingestion's total is the number of lines that findings prints"
+    with scenarios {
+  (input, exit_code) = each(("", 0), ("malformed\n", 3), ("7 comp", 4))
+  with_tool(() => {
+    _ = simulate(() => run_command("ingest db first second"))
+    resumed = run_command("ingest db first -", input: input)
+    expect resumed.exit_code == exit_code
+
+    total = run_command("findings db").stdout.count("\n").with_noun("finding")
+    expect resumed.stderr.ends_with("ring-audit: the store has {total} in all\n")
   })
 }
 

@@ -221,6 +221,15 @@ pub fn status(steps: [Step]) -> Text {
     """
 }
 
+// What an `ingest` should say last on standard error, unless it exits with 2.
+pub fn closing_lines(steps: [Step]) -> Text {
+  warnings(steps) + match findings(steps).count("\n") {
+    0 => ""
+    1 => "ring-audit: the store has 1 finding in all\n"
+    total => "ring-audit: the store has {total} findings in all\n"
+  }
+}
+
 // What `findings` and `ingest` should warn of, on standard error.
 pub fn warnings(steps: [Step]) -> Text {
   warning(guessed_matches(steps), "guessed match", "es")
