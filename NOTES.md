@@ -32,6 +32,7 @@
 12. `findings` warns of unmatched completions exactly when `status` counts any, however the trace
     was split, repeated or resumed.
 13. `ingest` never exits with 0 on a store that queries would then refuse for lost events.
+14. The total that `ingest` gives is the number of lines that an unfiltered `findings` then prints.
 
 ## Other rules
 - The trace format is the one in README.md. Its events are numbered from 1, because nothing else

@@ -33,8 +33,12 @@ every event in its inputs is in the store. A closed output pipe, as with `| head
 with 141, even an `ingest` that hasn't finished.
 
 Events that the store already has are skipped. So after a crash, or when a file has grown, just run
-the same `ingest` again. It prints only the findings of new events, and `findings` has them all. To
-follow a trace as it's written, use `tail -n +1 -f TRACE | ./ring-audit ingest STORE -`. One
+the same `ingest` again. It prints only the findings of new events, and `findings` has them all. If
+the store has any, an `ingest` that ends with 0, 3 or 4 says so last, on standard error:
+
+    ring-audit: the store has 2 findings in all
+
+To follow a trace as it's written, use `tail -n +1 -f TRACE | ./ring-audit ingest STORE -`. One
 `ingest` can use a store at a time, and the other commands can run beside it.
 
 If a store's log has lost its end, as after an interrupted copy, the queries refuse it and name the

@@ -84,6 +84,17 @@ pub fn findings_from(history: History, first: EventNumber) -> List<Finding> {
   findings
 }
 
+// Keeps only one event's findings at a time, since a long trace may have millions.
+pub fn count_findings(history: History) -> i128 {
+  claim same as count_by_listing
+
+  var count: i128 = 0
+  for event in 1..history.next_number() { count += findings_at(history, event).size }
+  count
+}
+
+fn count_by_listing(history: History) -> i128 { findings_from(history, 1).size }
+
 // The harm is that a buffer is written while the kernel still reads it. The rule looks only at the
 // last use, but if any earlier one was still unreleased, some finding names it and the buffer.
 pub proof fn no_overlap_goes_unreported(

@@ -87,7 +87,11 @@ fn ingest_traces(folder: Path, traces: [cli.FileOrDash], is_finished: Bool) -> u
   }
 
   if opened.lost_events() is some(lost) { fail lost }
-  if exit_code != exit_failed { report.warn_of_doubtful_events(opened.history) }
+  if exit_code != exit_failed {
+    report.warn_of_doubtful_events(opened.history)
+    report.mention_all_findings(opened.history)
+  }
+
   exit_code
 }
 

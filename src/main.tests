@@ -39,12 +39,21 @@ fn failure(exit_code: Int, message: Str) -> CommandResult {
   CommandResult { exit_code, stderr: "ring-audit: {message}\n" }
 }
 
+fn in_all(findings: Int) -> Text {
+  "ring-audit: the store has {findings.with_noun("finding")} in all\n"
+}
+
 test "a trace that's split across runs is audited as one" with scenarios {
   with_tool(() => {
-    expect run_command("ingest db first")
-      == CommandResult { stdout: early_line, stderr: "first: 3 new events, 0 already ingested\n" }
-    expect run_command("ingest db second")
-      == CommandResult { stdout: reuse_line, stderr: "second: 3 new events, 0 already ingested\n" }
+    expect run_command("ingest db first") == CommandResult {
+      stdout: early_line,
+      stderr: "first: 3 new events, 0 already ingested\n" + in_all(1),
+    }
+
+    expect run_command("ingest db second") == CommandResult {
+      stdout: reuse_line,
+      stderr: "second: 3 new events, 0 already ingested\n" + in_all(2),
+    }
   })
 }
 
@@ -52,7 +61,7 @@ test "a chunk that's ingested again adds nothing, under any name" with scenarios
   with_tool(() => {
     expect run_command("ingest db first second").stdout == early_line + reuse_line
     expect run_command("ingest db -", input: first_part)
-      == CommandResult { stderr: "-: 0 new events, 3 already ingested\n" }
+      == CommandResult { stderr: "-: 0 new events, 3 already ingested\n" + in_all(2) }
   })
 }
 
@@ -69,7 +78,7 @@ test "a half-written line waits until the file has grown" with scenarios {
     write_file("live", "1 submit 12\n2 submit 123 after=12\n3 complete 123\n")
     expect run_command("ingest db live") == CommandResult {
       stdout: "3: early completion: 123@2 completed before 12@1\n",
-      stderr: "live: 1 new event, 2 already ingested\n",
+      stderr: "live: 1 new event, 2 already ingested\n" + in_all(1),
     }
   })
 }
@@ -93,12 +102,12 @@ test "a finding on a last line with no newline can't pass for a clean trace" wit
 
     expect run_command("ingest db t --finished") == CommandResult {
       stdout: "3: early completion: f@2 completed before w@1\n",
-      stderr: "t: 1 new event, 2 already ingested\n",
+      stderr: "t: 1 new event, 2 already ingested\n" + in_all(1),
     }
 
     expect run_command("ingest db t").exit_code == 4
     expect run_command("ingest db -", input: trace + "\n4 complete w\n# the end")
-      == CommandResult { stderr: "-: 1 new event, 3 already ingested\n" }
+      == CommandResult { stderr: "-: 1 new event, 3 already ingested\n" + in_all(1) }
   })
 }
 
@@ -111,7 +120,8 @@ test "files after a half-written line are still read, and 2 and 3 outrank 4" wit
       stdout: "3: buffer reuse: y@3 took p before x@1 released it\n",
       stderr: "one: 1 new event, 0 already ingested\n"
         + line_left("one")
-        + "two: 2 new events, 0 already ingested\n",
+        + "two: 2 new events, 0 already ingested\n"
+        + in_all(1),
     }
 
     expect run_command("ingest db one -", input: "5 complete y\n").exit_code == 3
@@ -172,7 +182,8 @@ test "--finished covers each input, and doesn't join one's last line to the next
       exit_code: 3,
       stdout: "3: buffer reuse: y@3 took p before x@1 released it\n",
       stderr: "one: 2 new events, 0 already ingested\n"
-        + "ring-audit: two:2: expected submit, complete or release after the event number\n",
+        + "ring-audit: two:2: expected submit, complete or release after the event number\n"
+        + in_all(1),
     }
   })
 }
@@ -208,7 +219,8 @@ test "lines from a pipe are saved and audited as they arrive" with scenarios {
     expect becomes_true(1s, () => process.stdout() == early_line + reuse_line)
 
     process.signal(:kill)
-    expect run_command("ingest db second").stderr.ends_with("1 new event, 2 already ingested\n")
+    expect run_command("ingest db second").stderr
+      .ends_with("1 new event, 2 already ingested\n" + in_all(2))
   })
 }
 
@@ -224,17 +236,23 @@ test "with --finished, a pipe's line still waits for its newline or the pipe's e
   })
 }
 
+fn conflict(line: Int, event: Int, findings: Int) -> CommandResult {
+  refusal = failure(3, "-:{line}: event {event} differs from the one that was ingested")
+  CommandResult { ..refusal, stderr: refusal.stderr + in_all(findings) }
+}
+
 test "a refused line is named, and the events before it are kept" with scenarios {
   with_tool(() => {
     expect run_command("ingest db second first")
       == failure(3, "second:1: expected event 1, but found event 4")
     expect run_command("ingest db -", input: first_part + "4 complete\n") == CommandResult {
-      ..failure(3, "-:5: expected a tag, with no comma or equals sign"),
+      exit_code: 3,
       stdout: early_line,
+      stderr: "ring-audit: -:5: expected a tag, with no comma or equals sign\n" + in_all(1),
     }
 
     expect run_command("ingest db -", input: numbered("submit other"))
-      == failure(3, "-:1: event 1 differs from the one that was ingested")
+      == conflict(1, 1, findings: 1)
     expect run_command("ingest db second").stdout == reuse_line
   })
 }
@@ -246,8 +264,10 @@ test "a summary counts the events of all of a file's chunks" with scenarios {
   with_tool(() => {
     expect run_command("ingest db first").exit_code == 0
     write_file("long", in_separate_chunks([first_part, first_part + second_part, "7 release z\n"]))
-    expect run_command("ingest db long")
-      == CommandResult { stdout: reuse_line, stderr: "long: 4 new events, 6 already ingested\n" }
+    expect run_command("ingest db long") == CommandResult {
+      stdout: reuse_line,
+      stderr: "long: 4 new events, 6 already ingested\n" + in_all(2),
+    }
   })
 }
 
@@ -258,7 +278,8 @@ test "a refused line is numbered from the start of its own file" with scenarios 
       exit_code: 3,
       stdout: early_line + reuse_line,
       stderr: "first: 3 new events, 0 already ingested\n"
-        + "ring-audit: long:11: expected event 7, but found event 8\n",
+        + "ring-audit: long:11: expected event 7, but found event 8\n"
+        + in_all(2),
     }
   })
 }
@@ -503,7 +524,7 @@ test "a stray completion that hides a failure comes with a warning" with scenari
   with_tool(() => {
     expect run_command("ingest db -", input: input) == CommandResult {
       stdout: ignored_line,
-      stderr: "-: 7 new events, 0 already ingested\n" + warning,
+      stderr: "-: 7 new events, 0 already ingested\n" + warning + in_all(1),
     }
 
     expect run_command("findings db --tag g") == CommandResult { stderr: warning }
@@ -521,9 +542,9 @@ test "a flush that succeeds after its write failed is reported, and a repeat can
     + "5: buffer reuse: next@5 took p before write@1 released it\n"
   with_tool(() => {
     expect run_command("ingest db -", input: input)
-      == CommandResult { stdout, stderr: "-: 5 new events, 0 already ingested\n" }
+      == CommandResult { stdout, stderr: "-: 5 new events, 0 already ingested\n" + in_all(2) }
     expect run_command("ingest db -", input: "3 complete write result=-005\n4 complete flush\n")
-      == failure(3, "-:2: event 4 differs from the one that was ingested")
+      == conflict(2, 4, findings: 2)
   })
 }
 
@@ -552,7 +573,9 @@ test "one event's findings are in order of the predecessor's name, whatever thei
   with_tool(() => {
     expect run_command("ingest db -", input: input) == CommandResult {
       exit_code: 3,
-      stderr: "ring-audit: -:14: expected a result from -2147483648 to 2147483647\n" + warning,
+      stderr: "ring-audit: -:14: expected a result from -2147483648 to 2147483647\n"
+        + warning
+        + in_all(4),
       stdout: after_a
         + "9: early completion: d@3 completed before b@2\n"
         + "9: ignored failure: d@3 succeeded after c@? failed with -2147483648\n"
@@ -596,6 +619,7 @@ test "an operation keeps all its completions, wherever the trace was split and r
     expect second.stderr.lines()[2..] == [
       "ring-audit: warning: 1 guessed match, the first at event 8 (tag recv)",
       "ring-audit: warning: 2 unmatched completions, the first at event 12 (tag z)",
+      "ring-audit: the store has 1 finding in all",
     ]
 
     expect run_command("history db").stdout
@@ -657,11 +681,14 @@ const failed_in_append = "reserve@1 optional completed=4 results=-95\n"
 test "an optional failure is listed but not reported, and a repeat can't drop the mark"
     with scenarios {
   with_tool(() => {
-    expect run_command("ingest db -", input: append)
-      == CommandResult { stdout: lost_write, stderr: "-: 6 new events, 0 already ingested\n" }
+    expect run_command("ingest db -", input: append) == CommandResult {
+      stdout: lost_write,
+      stderr: "-: 6 new events, 0 already ingested\n" + in_all(1),
+    }
+
     expect run_command("history db --failed") == CommandResult { stdout: failed_in_append }
     expect run_command("ingest db -", input: "# again\n1 submit reserve\n")
-      == failure(3, "-:2: event 1 differs from the one that was ingested")
+      == conflict(2, 1, findings: 1)
   })
 }
 
@@ -727,7 +754,9 @@ test "a predecessor may be marked after it's named, but only once" with scenario
   with_tool(() => {
     expect run_command("ingest db -", input: input) == CommandResult {
       exit_code: 3,
-      stderr: "ring-audit: -:6: a submission may be marked optional only once\n" + warning,
+      stderr: "ring-audit: -:6: a submission may be marked optional only once\n"
+        + warning
+        + in_all(1),
       stdout: "5: ignored failure: d@1 succeeded after y@? failed with -2\n",
     }
 
@@ -875,9 +904,8 @@ test "an ingestion that resumes says that there's a finding, though it was never
     process.type_text(failed_write)
     expect process.wait_for_exit(1s) == 141
 
-    expect run_ingest("db -", failed_write) == CommandResult {
-      stderr: "-: 0 new events, 4 already ingested\nring-audit: the store has 1 finding in all\n",
-    }
+    expect run_ingest("db -", failed_write)
+      == CommandResult { stderr: "-: 0 new events, 4 already ingested\n" + in_all(1) }
   })
 }
 
@@ -888,9 +916,7 @@ test "whatever fails, the next ingestion's total is the number of lines that fin
     _ = simulate(() => run_command("ingest db first second"))
     resumed = run_command("ingest db first -", input: input)
     expect resumed.exit_code == exit_code
-
-    total = run_command("findings db").stdout.count("\n").with_noun("finding")
-    expect resumed.stderr.ends_with("ring-audit: the store has {total} in all\n")
+    expect resumed.stderr.ends_with(in_all(run_command("findings db").stdout.count("\n")))
   })
 }
 
@@ -918,7 +944,8 @@ test "after a kill, nothing is called ingested until the log is safe again" with
     expect refused.stderr.ends_with("the log can't be made safe again after a crash\n")
 
     set_disk_fault(:ok)
-    expect run_command("ingest db first").stderr.ends_with("0 new events, 3 already ingested\n")
+    expect run_command("ingest db first").stderr
+      .ends_with("0 new events, 3 already ingested\n" + in_all(1))
   })
 }
 
@@ -1062,9 +1089,10 @@ test "a store whose log was emptied has lost all its events" with scenarios {
         + lost(3, 4).stderr,
     }
 
-    result = run_ingest("db -", failed_write)
-    expect result.exit_code == 0 and result.stdout == ignored_line
-    expect result.stderr.starts_with(lost_warning(3, 4) + "-: 2 new events, 2 already ingested\n")
+    expect run_ingest("db -", failed_write) == CommandResult {
+      stdout: ignored_line,
+      stderr: lost_warning(3, 4) + "-: 2 new events, 2 already ingested\n" + in_all(1),
+    }
   })
 }
 

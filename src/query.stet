@@ -25,7 +25,7 @@ pub data Totals {
   unmatched_releases: Size,
   buffers: Size,
   held_buffers: Size,
-  findings: Size,
+  findings: i128,
   guessed_matches: Size,
   failed_completions: Size,
 }
@@ -63,6 +63,9 @@ pub fn findings(history: History, filter: Filter) -> List<Finding> {
   }
 
   claim succeeds == filter.has_known_names(history)
+  claim if succeeds and filter.tag is none and filter.buffer is none {
+    result.size == audit.count_findings(history)
+  }
 
   var selected = audit.findings_from(history, 1)
   if filter.tag is some(name) {
@@ -152,7 +155,7 @@ pub fn totals(history: History) -> Totals {
     unmatched_releases: history.entries.count(entry => entry is :unmatched_release(_)),
     buffers: history.buffers.by_id.size(),
     held_buffers: history.buffers.by_id.ids().count(buffer => not history.is_free(buffer)),
-    findings: audit.findings_from(history, 1).size,
+    findings: audit.count_findings(history),
     guessed_matches: history.guessed_matches.size,
     failed_completions: history.completions.count(each => each.failure() is not none),
   }

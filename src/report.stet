@@ -114,8 +114,15 @@ fn warn_of(history: History, events: [EventNumber], singular: Str, plural: Str) 
   io.print_error("ring-audit: warning: {count}, the first at event {first} (tag {tag})")
 }
 
+// An earlier ingestion may have saved a finding's event, and stopped before it could print it.
+pub fn mention_all_findings(history: History) {
+  total = audit.count_findings(history)
+  if total == 0 { return }
+  io.print_error("ring-audit: the store has {counted(total, "finding", "findings")} in all")
+}
+
 // Unlike `with_noun`, this puts no commas in the number.
-fn counted(count: Int, singular: Str, plural: Str) -> Text {
+fn counted(count: i128, singular: Str, plural: Str) -> Text {
   "{count} {if count == 1 { singular } else { plural }}"
 }
 

@@ -87,8 +87,9 @@ awk -v sends="$sends" 'BEGIN {
   printf "1 submit barrier"
   for (i = 0; i < sends; i++) printf " after=journal-write-%d", i
   print "\n2 complete journal-write-7\n3 complete barrier"
-}' | "$PROGRAM" ingest wide - > /dev/null
+}' | "$PROGRAM" ingest wide - > /dev/null 2> message
 expect_same "$(count wide findings)" $((sends - 1))
+expect_same "$(tail -n 1 message)" "ring-audit: the store has $((sends - 1)) findings in all"
 
 # All the operations have one tag and are in flight at once, and only the first and the last hold
 # buffers. So every completion but the last is a guess, and so is the first notice. The other
@@ -167,4 +168,12 @@ if [ -w /dev/full ]; then
     "$PROGRAM" "$command" wide > /dev/full || code=$?
     expect_same "$code" 2
   done
+
+  # The finding's event is saved all the same, so only the total tells the next run's user of it.
+  head -n 42 appends > start
+  code=0
+  "$PROGRAM" ingest unprinted start > /dev/full || code=$?
+  expect_same "$code" 2
+  expect_same "$("$PROGRAM" ingest unprinted start 2> message)" ""
+  expect_same "$(tail -n 1 message)" "ring-audit: the store has 1 finding in all"
 fi
