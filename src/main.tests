@@ -327,6 +327,13 @@ test "a wrong command line or a missing file exits with 2" with scenarios {
   })
 }
 
+test "a mistyped trace name leaves no store that could pass for a clean one" with scenarios {
+  with_tool(() => {
+    expect run_command("ingest new typo") == failure(2, "typo: no such file or folder")
+    expect run_command("findings new") == failure(2, "new: there's no store here")
+  })
+}
+
 test "findings are listed by the tag of either operation, by buffer, or by both" with scenarios {
   with_tool(() => {
     expect run_command("findings db") == CommandResult {}
