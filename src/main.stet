@@ -73,6 +73,9 @@ fn run(command: Command) -> u8 {
 }
 
 fn ingest_traces(folder: Path, traces: [cli.FileOrDash], is_finished: Bool) -> u8 {
+  // Opening a store creates it, and one that no trace was read into would pass for a clean audit.
+  claim before store.open(_) { io.reader_or_stdin returned _ }
+
   // However the traces went, a store that's left with lost events is a failure.
   claim if succeeds and result != exit_failed {
     last add_traces(left, _, _) returned _ and left.is_whole()

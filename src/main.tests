@@ -1,7 +1,7 @@
 // These tests run the real main on a simulated machine.
 import server/scenarios {
-  CommandResult, becomes_true, check_all_or_nothing, check_concurrent, power_loss, read_file_bytes,
-  remove_file, run_command, set_disk_fault, start_command, wait, write_file,
+  CommandResult, becomes_true, check_all_or_nothing, check_concurrent, main_host, power_loss,
+  read_file_bytes, remove_file, run_command, set_disk_fault, start_command, wait, write_file,
 }
 import sim
 import tasks
@@ -331,6 +331,27 @@ test "a mistyped trace name leaves no store that could pass for a clean one" wit
   with_tool(() => {
     expect run_command("ingest new typo") == failure(2, "typo: no such file or folder")
     expect run_command("findings new") == failure(2, "new: there's no store here")
+  })
+}
+
+test "a store is made exactly when the first trace can be read, even if it has no events"
+    with scenarios {
+  readable: List<Text> = ["first", "empty", "-", "notes/malformed"]
+  unreadable: List<Text> = ["typo", "notes/typo", "first/typo", "notes", "notes/", ".", "denied"]
+  trace = each(readable + unreadable)
+  rest = each("", "first", "typo", "--finished")
+  with_tool(() => {
+    write_file("empty", "")
+    write_file("notes/malformed", "not a trace\n")
+    write_file("denied", first_part)
+    main_host().edit_disk(disk => disk.denied.push("denied"))
+
+    result = run_command("ingest new {trace} {rest}")
+    expect main_host().edit_disk(disk => disk.is_folder("new")) == readable.has(trace)
+    expect (run_command("status new").exit_code == 0) == readable.has(trace)
+    if unreadable.has(trace) {
+      expect result.exit_code == 2 and result.stderr.starts_with("ring-audit: {trace}: ")
+    }
   })
 }
 
