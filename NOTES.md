@@ -86,6 +86,8 @@
   `--tag` or `--buffer` is refused, and so is `--failed` in any command but `history`.
 - A query beside an `ingest` answers for the trace up to the end of some chunk. If an `ingest` moves
   the log as it starts, the query reads it again, and gives up with 2 only after 20 tries.
+- `ingest` opens its first trace before the store, but reads it only afterwards, since a pipe may be
+  idle. So a store is still made if only the read fails, or if `-` is redirected from a folder.
 - A store whose log is damaged is refused by every command, and the trace has to go in a new one.
   So is a log that's cut inside the part that an `ingest` moved, as one does after a crash and
   sometimes after a clean run.

@@ -50,7 +50,9 @@ events, so it warns before it adds any:
 It keeps what it adds. If some are still lost as it ends, it names them, and exits with 2 in place
 of 0, 3 or 4.
 
-Give a store a folder of its own, since it uses the names `trace.*` and `event-count` there.
+Give a store a folder of its own, since it uses the names `trace.*` and `event-count` there. If the
+first trace can't be opened or is a folder, `ingest` creates nothing. An empty trace makes an empty
+store.
 
 ## The trace format
 Each line is an event, a comment that begins with `#`, or blank.

@@ -72,20 +72,21 @@ fn run(command: Command) -> u8 {
   }
 }
 
-fn ingest_traces(folder: Path, traces: [cli.FileOrDash], is_finished: Bool) -> u8 {
+fn ingest_traces(folder: Path, traces: Traces, is_finished: Bool) -> u8 {
   // Opening a store creates it, and one that no trace was read into would pass for a clean audit.
   claim before store.open(_) { io.reader_or_stdin returned _ }
 
   // However the traces went, a store that's left with lost events is a failure.
   claim if succeeds and result != exit_failed {
-    last add_traces(left, _, _) returned _ and left.is_whole()
+    last add_traces(left, _, _, _) returned _ and left.is_whole()
   }
 
+  first = open_trace(traces[0])
   var opened = store.open(folder)
   if opened.lost_events() is some(lost) { report.warn_of_lost_events(lost) }
 
   // A failure of the log itself isn't caught, since it isn't known then which events the log has.
-  exit_code = add_traces(edit opened, traces, is_finished) catch io.Error(problem) {
+  exit_code = add_traces(edit opened, first, traces, is_finished) catch io.Error(problem) {
     report_error(exit_failed, problem.unquoted())
   }
 
@@ -98,11 +99,24 @@ fn ingest_traces(folder: Path, traces: [cli.FileOrDash], is_finished: Bool) -> u
   exit_code
 }
 
-fn add_traces(edit opened: Store, traces: [cli.FileOrDash], is_finished: Bool) -> u8 {
-  var exit_code = exit_ok
+// Reads nothing, since a pipe may be idle, or be feeding another ingestion that has the store.
+fn open_trace(trace: cli.FileOrDash) -> io.Reader {
+  input = io.reader_or_stdin(trace.path())
+
+  // A folder opens like a file, and would fail only when it's read.
+  if trace.path() is some(path) and io.stat(path)?.kind is some(:folder) {
+    fail io.error(path, :is_folder)
+  }
+
+  input
+}
+
+// `first` is the first of the traces, which is open already.
+fn add_traces(edit opened: Store, take first: io.Reader, traces: Traces, is_finished: Bool) -> u8 {
+  var exit_code = exit_ok, unread = some(first)
   for trace in traces {
     name = trace.text()
-    input = io.reader_or_stdin(trace.path())
+    input = unread.take() else open_trace(trace)
     summary = ingest.ingest(edit opened, input, is_finished) catch RefusedLine(line) {
       message = report.refusal_message(line.refusal)
       return report_error(exit_trace_refused, "{name}:{line.line_number}: {message}")
