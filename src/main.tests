@@ -91,6 +91,26 @@ test "blanks or a comment after the last newline aren't a half-written line" wit
   })
 }
 
+test "a comment can't swallow a trace whose lines end in a carriage return alone" with scenarios {
+  trace = "# run 1\n" + failed_write
+  refusal = "a comment may hold a carriage return only at its end"
+  with_tool(() => {
+    write_file("t", trace.replace("\n", "\r"))
+    expect run_command("ingest db t --finished") == failure(3, "t:1: {refusal}")
+    expect run_command("ingest db t") == CommandResult {
+      exit_code: 4,
+      stderr: "t: 0 new events, 0 already ingested\n" + line_left("t"),
+    }
+
+    write_file("t", "1 submit w\r\n# run 1\r\n# run 2\r2 submit f after=w\r3 complete f\r")
+    expect run_command("ingest db t --finished") == failure(3, "t:3: {refusal}")
+
+    write_file("t", trace.replace("\n", "\r\n"))
+    result = run_command("ingest db t")
+    expect result.exit_code == 0 and result.stdout == ignored_line
+  })
+}
+
 test "a finding on a last line with no newline can't pass for a clean trace" with scenarios {
   trace = "1 submit w\n2 submit f after=w\n3 complete f"
   with_tool(() => {
