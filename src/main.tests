@@ -111,6 +111,41 @@ test "a comment can't swallow a trace whose lines end in a carriage return alone
   })
 }
 
+type Filler = nothing | blank | comment
+type LineEnd = lf | crlf | cr
+
+test "however its lines end, ingest exits with 0 only if it took all of a trace's events" (
+  lines: List<(Filler?, LineEnd)>,
+  is_finished: Bool,
+) with scenarios {
+  var trace = "", events = 0
+  for (filler, end) in lines {
+    if filler is none { events += 1 }
+    trace.add(match filler {
+      none => "{events} submit a"
+      some(:nothing) => ""
+      some(:blank) => " \t"
+      some(:comment) => " # 1 submit a"
+    })
+
+    trace.add(match end {
+      :lf => "\n"
+      :crlf => "\r\n"
+      :cr => "\r"
+    })
+  }
+
+  with_tool(() => {
+    result = run_command("ingest db - {if is_finished { "--finished" } else { "" }}", input: trace)
+    if result.exit_code == 0 {
+      expect run_command("status db").stdout.starts_with("events: {events}\n")
+    } else {
+      expect lines.any(((_, end)) => end is :cr)
+      expect result.exit_code == 3 or (result.exit_code == 4 and not is_finished)
+    }
+  })
+}
+
 test "a finding on a last line with no newline can't pass for a clean trace" with scenarios {
   trace = "1 submit w\n2 submit f after=w\n3 complete f"
   with_tool(() => {

@@ -12,6 +12,22 @@ test "blank lines and comments hold no event" {
   expect parse_line(each("", " \t", "\r", "# naïve", "  #1 submit a")) is none
 }
 
+// This tries every line of up to six of these characters.
+test "a line is skipped exactly when it's blank or one comment, if a carriage return ends a line" {
+  var line = ""
+  for _ in 0..each(0..=6) { line.add(each("#", "x", " ", "\r")) }
+
+  is_skipped = match line.split('\r').filter(part => not part.is_blank()) {
+    [] => true
+    [only] => only.trim().starts_with("#")
+    else => false
+  }
+
+  expect is_blank_or_comment(line) == is_skipped
+  has_no_event = (parse_line(line) is none) catch _ { false }
+  expect has_no_event == is_skipped
+}
+
 test "spacing, order and repeats don't change a submission" {
   line = each(
     " 1\tsubmit  c after=a,b buffers=x\r",
