@@ -63,6 +63,8 @@ Each line is an event, a comment that begins with `#`, or blank.
 
 - Events are numbered 1, 2, 3 and so on through the whole trace. It can be split into files between
   any two lines, and the files may overlap.
+- A line ends with LF or CRLF, and not with a carriage return alone. A comment that holds a carriage
+  return with more than blank space after it is a malformed line, and no longer a comment.
 - Tags and buffer names are printable ASCII, with no space, comma or equals sign. They're compared
   as text, so `0x10` isn't `16`.
 - `optional` comes anywhere among a submission's fields, at most once and with no value. A tag or a
@@ -81,6 +83,9 @@ Each line is an event, a comment that begins with `#`, or blank.
   each is then added, skipped or refused as if it had its newline. Don't give it for a trace that
   was cut off, where `complete 12` may be the start of `complete 123`, or of
   `complete 12 result=-5`.
+- **Give `ingest` the files, rather than joining them with `cat`.** If one ends in a comment with no
+  newline, `cat` joins the next one's first event onto it, and that can't be told from the comment's
+  text. The event is left out, and only a later one shows the gap.
 
 ## Results
 A completion *failed* if its result is negative, and *succeeded* if it's 0 or more. With no result,
@@ -168,8 +173,8 @@ The store is a log of the ingested lines, with a count of them that shows if the
 short. Each command rebuilds the indexed history from the log, in memory.
 
 For 15 million events (570 MB, with a new tag for each operation), ingestion took about 8 seconds
-and a query about 6, with 1.7 GB of memory. So give a long trace's files to one `ingest`, or pipe
-them to it, rather than running it for each.
+and a query about 6, with 1.7 GB of memory. So give a long trace's files to one `ingest`, rather
+than running it for each.
 
 ## What's proved, and what's tested
 The proofs take the parser's reading of each line as given, and stop before anything is printed.

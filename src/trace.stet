@@ -39,6 +39,7 @@ pub spec fn is_ascending(names: [Str]) -> Bool {
 
 pub table SyntaxError | message: Str {
   bad_character       | "an event may hold only printable ASCII characters"
+  bad_comment         | "a comment may hold a carriage return only at its end"
   bad_number          | "expected an event number, from 1 up"
   bad_action          | "expected submit, complete or release after the event number"
   bad_tag             | "expected a tag, with no comma or equals sign"
@@ -52,15 +53,17 @@ pub table SyntaxError | message: Str {
 const printable = ascii_set_where(c => c is ' '..='~' | '\t')
 const punctuation = ascii_set(",=")
 
+// What follows a carriage return may be an event, in a trace that ends its lines with one.
 pub fn is_blank_or_comment(line: [u8]) -> Bool {
   content = line.trim()
-  content.is_empty() or content.starts_with("#")
+  content.is_empty() or (content.starts_with("#") and not content.has('\r'))
 }
 
 // Returns none for a blank line or a comment.
 pub fn parse_line(line: [u8]) -> Event? {
   if is_blank_or_comment(line) { return none }
   content = line.trim()
+  if content.starts_with("#") { fail SyntaxError.bad_comment }
   if content.skip(0, printable) < content.size { fail SyntaxError.bad_character }
   text = content.utf8() else panic("ASCII is valid UTF-8")
 

@@ -40,6 +40,7 @@ test "spacing, order and repeats don't change a submission" {
 
 test "a malformed line says what's wrong" {
   expect parse_line(each("1 submit é", "1 submit a\u{1b}[2J")) fails :bad_character
+  expect parse_line("# a\r1 submit a") fails :bad_comment
   expect parse_line(each("submit a", "0 submit a", "-1 submit a", "+1 submit a")) fails :bad_number
   expect parse_line("9223372036854775808 submit a") fails :bad_number
   expect parse_line(each("1", "1 Submit a")) fails :bad_action
