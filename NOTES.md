@@ -1,12 +1,7 @@
 # Notes
 
 ## Open questions
-- Should an operation be reported as early when the predecessor that it didn't wait for is
-  `optional`? For now it is, as in `submit reserve optional; submit write after=reserve; complete
-  write`. The ticket for `optional` says that operations "aren't reported on its account", but the
-  only finding that it names is the ignored failure, and SPEC.md and rule 2 allow no exception. To
-  drop these findings, both would have to change, and say what happens when the optional submission
-  comes only after the finding was printed.
+None.
 
 ## Rules that must always hold
 1. A completion is matched to at most one submission, which has its tag, and never to one that has
@@ -73,6 +68,8 @@
   with no newline is left, later files are still read, and `ingest` warns and exits with 4, unless
   it exits with 2 or 3. That's so even if the store has the line's event, but not if the line is
   blank or a comment.
+- Blank space is spaces, tabs, form feeds and carriage returns. So a carriage return before a
+  comment's `#` is harmless, and two comments with only one between them are a malformed line.
 - An operation's predecessors and buffers are sorted by name, and a name given twice counts once.
 - An operation has a finding for each predecessor that's incomplete, and for each that isn't
   optional and whose failure it ignored.

@@ -196,9 +196,11 @@ These are proved of the history in memory, for every sequence of events:
   taken before its release, some finding names that operation and the buffer.
 - A new event counts as a guessed match exactly when two or more submissions could have taken it. An
   event that's repeated or refused adds no guess.
+- A completion is taken as unmatched exactly when it was matched to no submission.
 - Each finding names both of its operations, and a query by tag or buffer selects exactly the
   findings that involve it. They're in order of event, and then of the predecessor's or the
   buffer's name, and none is listed twice.
+- The total of findings is the number that a query with no filter selects.
 - Every operation, tag and buffer that an event or a finding refers to is in the history.
 
 These rules may pick another operation than the recorder meant, when a tag is used again or a
@@ -221,12 +223,19 @@ each chunk:
 - A chunk counts as ingested only after the log has accepted exactly those lines, as one record.
   Reading the log back, as every command does when it starts, is only tested.
 
+These are proved of a whole `ingest`:
+- It opens or creates the store only after it has opened a trace. Refusing a folder is only tested.
+- It fails if it leaves the history with fewer events than the store's count. Reading that count,
+  and that the queries then agree, are only tested.
+
 The rest is only tested:
-- **Parsing,** on examples, on generated submissions and results, and on every byte in a name. All
-  that's proved is that a submission's names come out sorted, with no repeats.
+- **Parsing,** on examples, on generated submissions and results, on every byte in a name, and on
+  generated mixes of comments and line ends. All that's proved is that a submission's names come out
+  sorted, with no repeats.
 - **What the commands print,** which operations and completions `history` lists, and what `status`
-  counts. The output, the warning of guessed matches and the exit codes of all four commands are
-  compared with a plain model's on generated traces, split and repeated, under every filter.
+  counts. The output and exit codes of all four commands, the warnings of guessed matches and
+  unmatched completions, and the total of findings are compared with a plain model's on generated
+  traces, split and repeated, under every filter.
 - **Cutting an input into chunks,** and adding up their line numbers and counts. The tests use files
   of several chunks, and pipes whose data arrives in random pieces.
 - **An input's last line:** that `--finished` takes it, and that `ingest` otherwise exits with 0
@@ -235,5 +244,7 @@ The rest is only tested:
 - **Recovery.** The tests try a kill, a power loss and a failing disk at each file operation of an
   ingestion, two commands at once, and queries beside an ingestion that resumes. test/large.sh kills
   and resumes the built program, and slow/huge.sh does that with 15 million events.
-- **Damage.** The tests cut a small log at every byte, and change each byte of it. Checksums and the
-  store's count of its events are checked at run time, and NOTES.md says what they can miss.
+- **Damage.** The tests cut a small log at every byte, and change each byte of it. They also ingest
+  generated traces into logs that were cut, and compare what `ingest` and the queries say is lost.
+  Checksums and the store's count of its events are checked at run time, and NOTES.md says what they
+  can miss.

@@ -1,4 +1,6 @@
 # Reviews
+Each review describes the commit that it names. The owner has since settled gap 1 as built, and
+decided 2, 3, 10, 12 and 13 as README.md now says.
 
 ## 2027-01-07, of commit 7f1e15a
 **No bug found.**
