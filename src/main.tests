@@ -5,43 +5,17 @@ import server/scenarios {
 }
 import sim
 import tasks
+import ./end_to_end/fixtures/messages { conflict, failure, in_all, line_left }
+import ./end_to_end/fixtures/store_files {
+  count_file, cut_log_at, leave_log_unsynced, log_contents, log_files, trailer_start,
+}
+import ./end_to_end/fixtures/tool { reads, run_ingest, with_tool }
+import ./end_to_end/fixtures/traces {
+  append, early_line, failed_in_append, failed_write, first_part, ignored_line, lost_write,
+  reuse_line, second_part,
+}
 import ./helpers { numbered }
 import ./model
-
-const first_part = """
-  # Two sends and a flush.
-  1 submit send-a buffers=page-0
-  2 submit flush after=send-a
-  3 complete flush
-
-  """
-
-const second_part = """
-  4 complete send-a
-  5 submit send-b buffers=page-0,page-1
-  6 release send-a
-
-  """
-
-const early_line = "3: early completion: flush@2 completed before send-a@1\n"
-const reuse_line = "5: buffer reuse: send-b@5 took page-0 before send-a@1 released it\n"
-
-// Runs a test's commands on a machine that has the two parts of a trace, and an empty store in db.
-fn with_tool(scene: fn()) {
-  files: List<(Str, [u8])> = [("first", first_part), ("second", second_part)]
-  scenarios.run(main, autostart: false, files: files, () => {
-    expect run_command("ingest db -").exit_code == 0
-    scene()
-  })
-}
-
-fn failure(exit_code: Int, message: Str) -> CommandResult {
-  CommandResult { exit_code, stderr: "ring-audit: {message}\n" }
-}
-
-fn in_all(findings: Int) -> Text {
-  "ring-audit: the store has {findings.with_noun("finding")} in all\n"
-}
 
 test "a trace that's split across runs is audited as one" with scenarios {
   with_tool(() => {
@@ -63,10 +37,6 @@ test "a chunk that's ingested again adds nothing, under any name" with scenarios
     expect run_command("ingest db -", input: first_part)
       == CommandResult { stderr: "-: 0 new events, 3 already ingested\n" + in_all(2) }
   })
-}
-
-fn line_left(name: Str) -> Text {
-  "{name}: the last line has no newline yet, so it wasn't ingested (use --finished if it's whole)\n"
 }
 
 test "a half-written line waits until the file has grown" with scenarios {
@@ -289,11 +259,6 @@ test "with --finished, a pipe's line still waits for its newline or the pipe's e
     expect process.wait_for_exit(1s) == 0
     expect process.stdout() == "3: early completion: 123@2 completed before 12@1\n"
   })
-}
-
-fn conflict(line: Int, event: Int, findings: Int) -> CommandResult {
-  refusal = failure(3, "-:{line}: event {event} differs from the one that was ingested")
-  CommandResult { ..refusal, stderr: refusal.stderr + in_all(findings) }
 }
 
 test "a refused line is named, and the events before it are kept" with scenarios {
@@ -591,16 +556,6 @@ test "the first unmatched completion is the earliest, and not the first to be na
   })
 }
 
-const failed_write = """
-  1 submit w
-  2 submit f after=w
-  3 complete w result=-5
-  4 complete f result=0
-
-  """
-
-const ignored_line = "4: ignored failure: f@2 succeeded after w@1 failed with -5\n"
-
 test "a stray completion that hides a failure comes with a warning" with scenarios {
   input = failed_write + numbered("complete w result=0; submit g after=w; complete g result=0", 5)
   warning = "ring-audit: warning: 1 unmatched completion, the first at event 5 (tag w)\n"
@@ -745,21 +700,6 @@ test "history --failed lists the operations with a failed completion, first or l
     expect run_command("findings db --failed").exit_code == 2
   })
 }
-
-const append = """
-  1 submit reserve optional
-  2 submit write after=reserve
-  3 submit flush after=write,reserve
-  4 complete reserve result=-95
-  5 complete write result=-5
-  6 complete flush result=0
-
-  """
-
-const lost_write = "6: ignored failure: flush@3 succeeded after write@2 failed with -5\n"
-
-const failed_in_append = "reserve@1 optional completed=4 results=-95\n"
-  + "write@2 after=reserve@1 completed=5 results=-5\n"
 
 test "an optional failure is listed but not reported, and a repeat can't drop the mark"
     with scenarios {
@@ -932,10 +872,6 @@ test "a finding reads the same after its predecessor has been submitted" with sc
   })
 }
 
-const reads: List<Text> = ["history db", "findings db", "status db"]
-const log_files: List<Text> = ["db/trace.0", "db/trace.1", "db/trace.torn"]
-const count_file = "db/event-count"
-
 test "whatever fails, a chunk is ingested whole or not at all" with scenarios {
   with_tool(() => {
     expect run_command("ingest db first").exit_code == 0
@@ -1032,24 +968,6 @@ test "after a kill, nothing is called ingested until the log is safe again" with
   })
 }
 
-// Leaves the log as a kill does if it comes between the last chunk's write and its sync. The next
-// ingestion then moves the log to its other file.
-fn leave_log_unsynced() {
-  log = read_file_bytes("db/trace.0") else panic("the store has a log")
-  write_file("db/trace.0", log[..trailer_start(log)])
-}
-
-// The log's last line holds no events. It's written once those before it are synced.
-fn trailer_start(log: [u8]) -> Int {
-  end = log.find_last('\n') else panic("the log has lines")
-  log[..end].find_last('\n') else panic("the log has a trailer")
-}
-
-// Leaves out the zeros that the log keeps as room to grow, since opening it trims them.
-fn log_contents() -> List<List<u8>> {
-  log_files.filter_map(name => read_file_bytes(name)).map(log => log.filter(byte => byte != 0))
-}
-
 test "a repeated chunk isn't written to the log again" with scenarios {
   with_tool(() => {
     expect run_command("ingest db first").exit_code == 0
@@ -1075,12 +993,6 @@ fn lost(first: Int, last: Int) -> CommandResult {
   failure(2, "db: this store has lost events {first} to {last}, so ingest the trace again")
 }
 
-// Cuts the log just before this text, as an interrupted copy might.
-fn cut_log_at(text: Str) {
-  log = read_file_bytes("db/trace.0") else panic("the store has a log")
-  write_file("db/trace.0", log[..log.find_bytes(text) else panic("the log holds the text")])
-}
-
 test "a log that has lost its end is refused until the trace is ingested again" with scenarios {
   with_tool(() => {
     expect run_command("ingest db first second").exit_code == 0
@@ -1101,13 +1013,6 @@ test "a log that has lost its end is refused until the trace is ingested again" 
 fn lost_warning(first: Int, last: Int) -> Text {
   "ring-audit: warning: this store has lost events {first} to {last}, "
     + "so what replaces them can't be compared\n"
-}
-
-// Leaves out what the log says of its own repairs.
-fn run_ingest(arguments: Str, input: Str = "") -> CommandResult {
-  result = run_command("ingest {arguments}", input: input)
-  lines = result.stderr.lines().filter(line => not line.starts_with("journal: "))
-  CommandResult { ..result, stderr: lines.map(line => "{line}\n").join("") }
 }
 
 // Leaves db with only the first two events of `failed_write`.
