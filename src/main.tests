@@ -5,7 +5,9 @@ import server/scenarios {
 }
 import sim
 import tasks
-import ./end_to_end/fixtures/messages { conflict, failure, in_all, line_left }
+import ./end_to_end/fixtures/messages {
+  conflict, failure, guessed_warning, in_all, line_left, status_of, unmatched_warning,
+}
 import ./end_to_end/fixtures/store_files {
   count_file, cut_log_at, leave_log_unsynced, log_contents, log_files, trailer_start,
 }
@@ -277,6 +279,16 @@ test "a refused line is named, and the events before it are kept" with scenarios
   })
 }
 
+test "a large total is in plain digits, though a summary's counts have commas" with scenarios {
+  with_tool(() => {
+    write_file("t", numbered("submit a buffers=p" + "; submit a buffers=p".repeat(1000)))
+    expect run_command("ingest db t t").stderr
+      == "t: 1,001 new events, 0 already ingested\n"
+        + "t: 0 new events, 1,001 already ingested\n"
+        + in_all(1000)
+  })
+}
+
 // Each comment fills more than a chunk, so a file's events on either side are in different ones.
 fn in_separate_chunks(parts: [Str]) -> Text { parts.join("#".repeat(1_200_000) + "\n") }
 
@@ -444,18 +456,16 @@ test "events that match nothing are kept and counted" with scenarios {
     expect run_command("history db").stdout
       .ends_with("lost@? completed=7\nd@?\nc@9 after=d@? buffers=e released=10\n")
 
-    expect run_command("status db").stdout.lines() == [
-      "events: 10",
-      "submissions: 4",
-      "in flight: 2",
-      "unmatched completions: 1",
-      "unmatched releases: 1",
-      "buffers: 3",
-      "buffers not free: 2",
-      "findings: 2",
-      "guessed matches: 0",
-      "failed completions: 0",
-    ]
+    expect run_command("status db") == status_of(
+      events: 10,
+      submissions: 4,
+      in_flight: 2,
+      unmatched_completions: 1,
+      unmatched_releases: 1,
+      buffers: 3,
+      buffers_not_free: 2,
+      findings: 2,
+    )
   })
 }
 
@@ -474,7 +484,7 @@ const pooled = """
 
   """
 
-const pooled_warning = "ring-audit: warning: 2 guessed matches, the first at event 4 (tag a)\n"
+const pooled_warning = guessed_warning(2, event: 4, tag: "a")
 
 test "guessed matches are counted once, and findings warns of them under any filter"
     with scenarios {
@@ -483,21 +493,9 @@ test "guessed matches are counted once, and findings warns of them under any fil
     summaries = "t: 10 new events, 0 already ingested\nt: 0 new events, 10 already ingested\n"
     expect run_command("ingest db t t") == CommandResult { stderr: summaries + pooled_warning }
 
-    status = """
-      events: 10
-      submissions: 4
-      in flight: 0
-      unmatched completions: 0
-      unmatched releases: 0
-      buffers: 2
-      buffers not free: 0
-      findings: 0
-      guessed matches: 2
-      failed completions: 0
+    expect run_command("status db")
+      == status_of(events: 10, submissions: 4, buffers: 2, guessed_matches: 2)
 
-      """
-
-    expect run_command("status db") == CommandResult { stdout: status }
     for filter in ["", "--tag b", "--buffer q"] {
       expect run_command("findings db {filter}") == CommandResult { stderr: pooled_warning }
     }
@@ -531,14 +529,14 @@ test "a finding that a dropped notice causes comes with a warning" with scenario
     expect run_command("findings db") == CommandResult {
       exit_code: 1,
       stdout: "6: buffer reuse: u@6 took q before t@3 released it\n",
-      stderr: "ring-audit: warning: 1 guessed match, the first at event 5 (tag t)\n",
+      stderr: guessed_warning(1, event: 5, tag: "t"),
     }
   })
 }
 
 test "completions that match nothing can't pass for a clean trace" with scenarios {
   input = numbered("submit 0x10; submit 0x20 after=0x10; complete 32; complete 16")
-  warning = "ring-audit: warning: 2 unmatched completions, the first at event 3 (tag 32)\n"
+  warning = unmatched_warning(2, event: 3, tag: "32")
   with_tool(() => {
     expect run_command("ingest db -", input: input)
       == CommandResult { stderr: "-: 4 new events, 0 already ingested\n" + warning }
@@ -551,14 +549,13 @@ test "the first unmatched completion is the earliest, and not the first to be na
   input = numbered("submit c after=b; complete a" + "; complete b".repeat(1000))
   with_tool(() => {
     expect run_command("ingest db -", input: input).exit_code == 0
-    expect run_command("findings db").stderr
-      == "ring-audit: warning: 1001 unmatched completions, the first at event 2 (tag a)\n"
+    expect run_command("findings db").stderr == unmatched_warning(1001, event: 2, tag: "a")
   })
 }
 
 test "a stray completion that hides a failure comes with a warning" with scenarios {
   input = failed_write + numbered("complete w result=0; submit g after=w; complete g result=0", 5)
-  warning = "ring-audit: warning: 1 unmatched completion, the first at event 5 (tag w)\n"
+  warning = unmatched_warning(1, event: 5, tag: "w")
   with_tool(() => {
     expect run_command("ingest db -", input: input) == CommandResult {
       stdout: ignored_line,
@@ -607,7 +604,7 @@ test "one event's findings are in order of the predecessor's name, whatever thei
     """
 
   after_a = "9: ignored failure: d@3 succeeded after a@1 failed with -28\n"
-  warning = "ring-audit: warning: 1 unmatched completion, the first at event 8 (tag c)\n"
+  warning = unmatched_warning(1, event: 8, tag: "c")
   with_tool(() => {
     expect run_command("ingest db -", input: input) == CommandResult {
       exit_code: 3,
@@ -647,6 +644,9 @@ const first_receive =
 
 test "an operation keeps all its completions, wherever the trace was split and repeated"
     with scenarios {
+  closing = guessed_warning(1, event: 8, tag: "recv")
+    + unmatched_warning(2, event: 12, tag: "z")
+    + in_all(1)
   start = multishot.lines()[..each(0..=13)].map(line => "{line}\n").join("")
   with_tool(() => {
     first = run_command("ingest db -", input: start)
@@ -654,11 +654,7 @@ test "an operation keeps all its completions, wherever the trace was split and r
     second = run_command("ingest db t t")
     expect first.exit_code == 0 and second.exit_code == 0
     expect first.stdout + second.stdout == "4: early completion: recv@2 completed before open@1\n"
-    expect second.stderr.lines()[2..] == [
-      "ring-audit: warning: 1 guessed match, the first at event 8 (tag recv)",
-      "ring-audit: warning: 2 unmatched completions, the first at event 12 (tag z)",
-      "ring-audit: the store has 1 finding in all",
-    ]
+    expect second.stderr.lines()[2..] == closing.lines()
 
     expect run_command("history db").stdout
       == "open@1 completed=6\n"
@@ -667,18 +663,16 @@ test "an operation keeps all its completions, wherever the trace was split and r
         + "recv@7 completed=10 results=64 more\n"
         + "z@? completed=12 results=-9 more\n"
         + "z@? completed=13\n"
-    expect run_command("status db").stdout.lines() == [
-      "events: 13",
-      "submissions: 4",
-      "in flight: 1",
-      "unmatched completions: 2",
-      "unmatched releases: 0",
-      "buffers: 1",
-      "buffers not free: 0",
-      "findings: 1",
-      "guessed matches: 1",
-      "failed completions: 2",
-    ]
+    expect run_command("status db") == status_of(
+      events: 13,
+      submissions: 4,
+      in_flight: 1,
+      unmatched_completions: 2,
+      buffers: 1,
+      findings: 1,
+      guessed_matches: 1,
+      failed_completions: 2,
+    )
   })
 }
 
@@ -752,18 +746,14 @@ test "a mark stays with its own submission, wherever the trace was split and rep
       "a@11 completed=13 results=-62",
     ]
 
-    expect run_command("status db").stdout.lines() == [
-      "events: 15",
-      "submissions: 7",
-      "in flight: 0",
-      "unmatched completions: 0",
-      "unmatched releases: 0",
-      "buffers: 1",
-      "buffers not free: 1",
-      "findings: 2",
-      "guessed matches: 0",
-      "failed completions: 3",
-    ]
+    expect run_command("status db") == status_of(
+      events: 15,
+      submissions: 7,
+      buffers: 1,
+      buffers_not_free: 1,
+      findings: 2,
+      failed_completions: 3,
+    )
   })
 }
 
@@ -773,7 +763,7 @@ test "a predecessor may be marked after it's named, but only once" with scenario
       + "complete d result=0; submit e optional optional"
   )
 
-  warning = "ring-audit: warning: 1 unmatched completion, the first at event 4 (tag y)\n"
+  warning = unmatched_warning(1, event: 4, tag: "y")
   with_tool(() => {
     expect run_command("ingest db -", input: input) == CommandResult {
       exit_code: 3,
