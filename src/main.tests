@@ -1,7 +1,7 @@
 // These tests run the real main on a simulated machine.
 import server/scenarios {
   CommandResult, becomes_true, check_all_or_nothing, check_concurrent, main_host, power_loss,
-  read_file_bytes, remove_file, run_command, set_disk_fault, start_command, wait, write_file,
+  remove_file, run_command, set_disk_fault, start_command, wait, write_file,
 }
 import sim
 import tasks
@@ -9,9 +9,10 @@ import ./end_to_end/fixtures/messages {
   conflict, failure, guessed_warning, in_all, line_left, status_of, unmatched_warning,
 }
 import ./end_to_end/fixtures/store_files {
-  count_file, cut_log_at, leave_log_unsynced, log_contents, log_files, trailer_start,
+  count_file, cut_log_at, leave_log_unsynced, log_contents, log_files, read_log, trailer_start,
+  write_log,
 }
-import ./end_to_end/fixtures/tool { reads, run_ingest, with_tool }
+import ./end_to_end/fixtures/tool { reads, run_without_repair_notes, with_tool }
 import ./end_to_end/fixtures/traces {
   append, early_line, failed_in_append, failed_write, first_part, ignored_line, lost_write,
   reuse_line, second_part,
@@ -622,6 +623,20 @@ test "one event's findings are in order of the predecessor's name, whatever thei
   })
 }
 
+// Ingests the start of the trace, for each place where it can be split, and then all of it twice.
+// Between them the two runs print `findings`, and the second says `closing` after its summaries.
+fn ingest_split_and_repeated(trace: Str, findings: Str, closing: Str) {
+  lines = trace.lines()
+  start = lines[..each(0..=lines.size)].map(line => "{line}\n").join("")
+  first = run_command("ingest db -", input: start)
+  write_file("t", trace)
+  second = run_command("ingest db t t")
+
+  expect first.exit_code == 0 and second.exit_code == 0
+  expect first.stdout + second.stdout == findings
+  expect second.stderr.lines()[2..] == closing.lines()
+}
+
 const multishot = """
   1 submit open
   2 submit recv after=open buffers=p
@@ -644,17 +659,12 @@ const first_receive =
 
 test "an operation keeps all its completions, wherever the trace was split and repeated"
     with scenarios {
+  findings = "4: early completion: recv@2 completed before open@1\n"
   closing = guessed_warning(1, event: 8, tag: "recv")
     + unmatched_warning(2, event: 12, tag: "z")
     + in_all(1)
-  start = multishot.lines()[..each(0..=13)].map(line => "{line}\n").join("")
   with_tool(() => {
-    first = run_command("ingest db -", input: start)
-    write_file("t", multishot)
-    second = run_command("ingest db t t")
-    expect first.exit_code == 0 and second.exit_code == 0
-    expect first.stdout + second.stdout == "4: early completion: recv@2 completed before open@1\n"
-    expect second.stderr.lines()[2..] == closing.lines()
+    ingest_split_and_repeated(multishot, findings, closing)
 
     expect run_command("history db").stdout
       == "open@1 completed=6\n"
@@ -730,15 +740,10 @@ const marked = """
 
 test "a mark stays with its own submission, wherever the trace was split and repeated"
     with scenarios {
-  start = marked.lines()[..each(0..=15)].map(line => "{line}\n").join("")
+  findings = "5: ignored failure: a@2 succeeded after w@1 failed with -28\n"
+    + "15: ignored failure: optional@12 succeeded after a@11 failed with -62\n"
   with_tool(() => {
-    first = run_command("ingest db -", input: start)
-    write_file("t", marked)
-    second = run_command("ingest db t t")
-    expect first.exit_code == 0 and second.exit_code == 0
-    expect first.stdout + second.stdout
-      == "5: ignored failure: a@2 succeeded after w@1 failed with -28\n"
-        + "15: ignored failure: optional@12 succeeded after a@11 failed with -62\n"
+    ingest_split_and_repeated(marked, findings, closing: in_all(2))
 
     expect run_command("history db --tag a").stdout.lines() == [
       "a@2 after=w@1 buffers=p optional completed=5 results=0 released=7",
@@ -913,7 +918,7 @@ test "an ingestion that resumes says that there's a finding, though it was never
     process.type_text(failed_write)
     expect process.wait_for_exit(1s) == 141
 
-    expect run_ingest("db -", failed_write)
+    expect run_without_repair_notes("ingest db -", input: failed_write)
       == CommandResult { stderr: "-: 0 new events, 4 already ingested\n" + in_all(1) }
   })
 }
@@ -970,9 +975,9 @@ test "a repeated chunk isn't written to the log again" with scenarios {
 test "a damaged store is refused" with scenarios {
   with_tool(() => {
     expect run_command("ingest db first second").exit_code == 0
-    var log = read_file_bytes("db/trace.0") else panic("the store has a log")
+    var log = read_log()
     log[log.find_bytes("send-a") else panic("the log holds the trace's lines")] = 'S'
-    write_file("db/trace.0", log)
+    write_log(log)
 
     expect run_command(each("findings db", "ingest db second"))
       == failure(2, "db: this store is damaged, so ingest the trace into a new one")
@@ -1022,7 +1027,7 @@ test "ingest says that a store has lost events, and fails while any are still lo
   with_tool(() => {
     lose_two_events()
     refusal = lost(first_lost, 4)
-    expect run_ingest("db -", input)
+    expect run_without_repair_notes("ingest db -", input: input)
       == CommandResult { ..refusal, stderr: lost_warning(3, 4) + stderr + refusal.stderr }
     expect run_command("findings db") == refusal
   })
@@ -1031,7 +1036,7 @@ test "ingest says that a store has lost events, and fails while any are still lo
 test "what's still lost is named even if a later trace can't be read" with scenarios {
   with_tool(() => {
     lose_two_events()
-    expect run_ingest("db - typo", "3 complete w\n") == CommandResult {
+    expect run_without_repair_notes("ingest db - typo", input: "3 complete w\n") == CommandResult {
       exit_code: 2,
       stderr: lost_warning(3, 4)
         + "-: 1 new event, 0 already ingested\n"
@@ -1060,14 +1065,15 @@ test "a store whose log was emptied has lost all its events" with scenarios {
     expect run_command("ingest db -", input: failed_write).exit_code == 0
     for name in ["db/trace.0", "db/trace.1"] { write_file(name, "") }
 
-    expect run_ingest("db -", "1 submit w\n2 submit f after=w\n8 submit x\n") == CommandResult {
+    with_gap = "1 submit w\n2 submit f after=w\n8 submit x\n"
+    expect run_without_repair_notes("ingest db -", input: with_gap) == CommandResult {
       exit_code: 2,
       stderr: lost_warning(1, 4)
         + "ring-audit: -:3: expected event 3, but found event 8\n"
         + lost(3, 4).stderr,
     }
 
-    expect run_ingest("db -", failed_write) == CommandResult {
+    expect run_without_repair_notes("ingest db -", input: failed_write) == CommandResult {
       stdout: ignored_line,
       stderr: lost_warning(3, 4) + "-: 2 new events, 2 already ingested\n" + in_all(1),
     }
@@ -1094,14 +1100,14 @@ test "wherever a log is cut, and whatever is ingested next, ingest and the queri
       expect run_command("ingest db -", input: model.lines(steps, 0, end)).exit_code == 0
     }
 
-    log = read_file_bytes("db/trace.0") else panic("the store has a log")
-    write_file("db/trace.0", log[..Int(cut) % (trailer_start(log) + 2)])
+    log = read_log()
+    write_log(log[..Int(cut) % (trailer_start(log) + 2)])
 
     for (skipped, size, ending) in runs {
       from = Int(skipped) % 12
       input = model.lines(steps, from, min(from + Int(size), 12)) + endings[ending % 3]
       before = events_that_queries_miss()
-      result = run_ingest("db -", input)
+      result = run_without_repair_notes("ingest db -", input: input)
       after = events_that_queries_miss()
 
       expect result.stderr.count("can't be compared") == if before is none { 0 } else { 1 }
@@ -1138,7 +1144,7 @@ test "a cut is noticed in the log of an ingestion that was killed" with scenario
 test "no cut or changed byte in the log gives a wrong answer" with scenarios {
   with_tool(() => {
     expect run_command("ingest db first second").exit_code == 0
-    log = read_file_bytes("db/trace.0") else panic("the store has a log")
+    log = read_log()
     whole = run_command("findings db")
     end = (log.find_last('\n') else panic("the log has lines")) + 1
     trailer = trailer_start(log)
@@ -1150,7 +1156,7 @@ test "no cut or changed byte in the log gives a wrong answer" with scenarios {
 
     for at in 0..end {
       for damaged in [copy log[..at], concat([log[..at], [log[at] ^ 1], log[at + 1..]])] {
-        write_file("db/trace.0", damaged)
+        write_log(damaged)
         answer = run_command("findings db")
         expect if at < trailer { refusals.has(answer) } else { answer == whole }
       }
