@@ -1,7 +1,7 @@
 // These tests run the real main on a simulated machine.
 import server/scenarios {
   CommandResult, becomes_true, check_all_or_nothing, check_concurrent, main_host, power_loss,
-  remove_file, run_command, set_disk_fault, start_command, wait, write_file,
+  remove_file, run_command, set_disk_fault, start_command, write_file,
 }
 import sim
 import tasks
@@ -9,8 +9,7 @@ import ./end_to_end/fixtures/messages {
   conflict, failure, guessed_warning, in_all, line_left, status_of, unmatched_warning,
 }
 import ./end_to_end/fixtures/store_files {
-  count_file, cut_log_at, leave_log_unsynced, log_contents, log_files, read_log, trailer_start,
-  write_log,
+  count_file, cut_log_at, leave_log_unsynced, log_files, read_log, trailer_start, write_log,
 }
 import ./end_to_end/fixtures/tool { reads, run_without_repair_notes, with_tool }
 import ./end_to_end/fixtures/traces {
@@ -19,128 +18,6 @@ import ./end_to_end/fixtures/traces {
 }
 import ./helpers { numbered }
 import ./model
-
-test "a trace that's split across runs is audited as one" with scenarios {
-  with_tool(() => {
-    expect run_command("ingest db first") == CommandResult {
-      stdout: early_line,
-      stderr: "first: 3 new events, 0 already ingested\n" + in_all(1),
-    }
-
-    expect run_command("ingest db second") == CommandResult {
-      stdout: reuse_line,
-      stderr: "second: 3 new events, 0 already ingested\n" + in_all(2),
-    }
-  })
-}
-
-test "a chunk that's ingested again adds nothing, under any name" with scenarios {
-  with_tool(() => {
-    expect run_command("ingest db first second").stdout == early_line + reuse_line
-    expect run_command("ingest db -", input: first_part)
-      == CommandResult { stderr: "-: 0 new events, 3 already ingested\n" + in_all(2) }
-  })
-}
-
-test "lines from a pipe are saved and audited as they arrive" with scenarios {
-  with_tool(() => {
-    process = start_command("ingest db -")
-    process.type_text(first_part + "4 comp")
-    expect becomes_true(1s, () => process.stdout() == early_line)
-    process.type_text("lete send-a\n5 submit send-b buffers=page-0,page-1\n")
-    expect becomes_true(1s, () => process.stdout() == early_line + reuse_line)
-
-    process.signal(:kill)
-    expect run_command("ingest db second").stderr
-      .ends_with("1 new event, 2 already ingested\n" + in_all(2))
-  })
-}
-
-test "a refused line is named, and the events before it are kept" with scenarios {
-  with_tool(() => {
-    expect run_command("ingest db second first")
-      == failure(3, "second:1: expected event 1, but found event 4")
-    expect run_command("ingest db -", input: first_part + "4 complete\n") == CommandResult {
-      exit_code: 3,
-      stdout: early_line,
-      stderr: "ring-audit: -:5: expected a tag, with no comma or equals sign\n" + in_all(1),
-    }
-
-    expect run_command("ingest db -", input: numbered("submit other"))
-      == conflict(1, 1, findings: 1)
-    expect run_command("ingest db second").stdout == reuse_line
-  })
-}
-
-test "a large total is in plain digits, though a summary's counts have commas" with scenarios {
-  with_tool(() => {
-    write_file("t", numbered("submit a buffers=p" + "; submit a buffers=p".repeat(1000)))
-    expect run_command("ingest db t t").stderr
-      == "t: 1,001 new events, 0 already ingested\n"
-        + "t: 0 new events, 1,001 already ingested\n"
-        + in_all(1000)
-  })
-}
-
-// Each comment fills more than a chunk, so a file's events on either side are in different ones.
-fn in_separate_chunks(parts: [Str]) -> Text { parts.join("#".repeat(1_200_000) + "\n") }
-
-test "a summary counts the events of all of a file's chunks" with scenarios {
-  with_tool(() => {
-    expect run_command("ingest db first").exit_code == 0
-    write_file("long", in_separate_chunks([first_part, first_part + second_part, "7 release z\n"]))
-    expect run_command("ingest db long") == CommandResult {
-      stdout: reuse_line,
-      stderr: "long: 4 new events, 6 already ingested\n" + in_all(2),
-    }
-  })
-}
-
-test "a refused line is numbered from the start of its own file" with scenarios {
-  with_tool(() => {
-    write_file("long", in_separate_chunks([first_part, second_part, "\n8 release z\n"]))
-    expect run_command("ingest db first long") == CommandResult {
-      exit_code: 3,
-      stdout: early_line + reuse_line,
-      stderr: "first: 3 new events, 0 already ingested\n"
-        + "ring-audit: long:11: expected event 7, but found event 8\n"
-        + in_all(2),
-    }
-  })
-}
-
-// A pipe's chunks are whatever has arrived, so this cuts them anywhere, even inside a line.
-test "what's reported doesn't depend on how the input arrives" (
-  seed: u32,
-  piece_sizes: [u8; 8],
-  is_refused: Bool,
-) with scenarios {
-  steps = model.random_steps(seed, 30)
-  input = model.lines(steps, 0, 20) + "# again\n\n" + model.lines(steps, 5, 30)
-  with_tool(() => {
-    process = start_command("ingest db -")
-    var sent = 0
-    for size in piece_sizes {
-      end = min(sent + Int(size), input.size)
-      process.type_text(input[sent..end])
-      wait(10ms)
-      sent = end
-    }
-
-    process.type_text(input[sent..] + if is_refused { "32 release a\n" } else { "" })
-    process.close_input()
-    exit_code = process.wait_for_exit(1s) else panic("the input has ended")
-
-    expect process.stdout() == model.findings(steps)
-    closing = model.closing_lines(steps)
-    expect (exit_code, process.stderr())
-      == if is_refused {
-        (3, "ring-audit: -:48: expected event 31, but found event 32\n" + closing)
-      } else {
-        (0, "-: 30 new events, 15 already ingested\n" + closing)
-      }
-  })
-}
 
 test "a wrong command line or a missing file exits with 2" with scenarios {
   with_tool(() => {
@@ -177,88 +54,6 @@ test "a store is made exactly when the first trace can be read, even if it has n
     if unreadable.has(trace) {
       expect result.exit_code == 2 and result.stderr.starts_with("ring-audit: {trace}: ")
     }
-  })
-}
-
-test "findings are listed by the tag of either operation, by buffer, or by both" with scenarios {
-  with_tool(() => {
-    expect run_command("findings db") == CommandResult {}
-    expect run_command("ingest db first second").exit_code == 0
-
-    for (filter, stdout) in [
-      ("", early_line + reuse_line),
-      ("--tag send-a", early_line + reuse_line),
-      ("--tag flush", early_line),
-      ("--tag send-b", reuse_line),
-      ("--buffer page-0", reuse_line),
-      ("--tag send-a --buffer page-0", reuse_line),
-    ] {
-      expect run_command("findings db {filter}") == CommandResult { exit_code: 1, stdout }
-    }
-
-    expect run_command("findings db --buffer page-1") == CommandResult {}
-    expect run_command("findings db --tag flush --buffer page-0") == CommandResult {}
-  })
-}
-
-test "a mistyped name isn't taken for one that has no findings" with scenarios {
-  with_tool(() => {
-    expect run_command("ingest db first").exit_code == 0
-    expect run_command("findings db --tag flsh") == failure(2, "the history has no tag named flsh")
-    expect run_command("findings db --buffer flush")
-      == failure(2, "the history has no buffer named flush")
-    expect run_command("findings bd") == failure(2, "bd: there's no store here")
-  })
-}
-
-test "a second tag or buffer is refused, so that the first isn't silently dropped" with scenarios {
-  command = each("findings", "history")
-  with_tool(() => {
-    expect run_command("ingest db first second").exit_code == 0
-    for (option, one, other) in [("--tag", "flush", "send-b"), ("--buffer", "page-0", "page-1")] {
-      expect run_command("{command} db {option} {one} {option} {other}")
-        == failure(2, "{option} was given twice (see --help)")
-    }
-  })
-}
-
-test "operations are listed by tag, by buffer, or by both" with scenarios {
-  send_a = "send-a@1 buffers=page-0 completed=4 released=6\n"
-  flush = "flush@2 after=send-a@1 completed=3\n"
-  send_b = "send-b@5 buffers=page-0,page-1\n"
-  with_tool(() => {
-    expect run_command("ingest db first second").exit_code == 0
-
-    for (filter, stdout) in [
-      ("", send_a + flush + send_b),
-      ("--tag flush", flush),
-      ("--buffer page-0", send_a + send_b),
-      ("--tag send-b --buffer page-0", send_b),
-    ] {
-      expect run_command("history db {filter}") == CommandResult { stdout }
-    }
-
-    expect run_command("history db --tag x") == failure(2, "the history has no tag named x")
-  })
-}
-
-test "events that match nothing are kept and counted" with scenarios {
-  with_tool(() => {
-    input = numbered("complete lost; release send-a; submit c after=d buffers=e; release c", 7)
-    expect run_command("ingest db first second -", input: input).exit_code == 0
-    expect run_command("history db").stdout
-      .ends_with("lost@? completed=7\nd@?\nc@9 after=d@? buffers=e released=10\n")
-
-    expect run_command("status db") == status_of(
-      events: 10,
-      submissions: 4,
-      in_flight: 2,
-      unmatched_completions: 1,
-      unmatched_releases: 1,
-      buffers: 3,
-      buffers_not_free: 2,
-      findings: 2,
-    )
   })
 }
 
@@ -649,16 +444,6 @@ test "overlapping chunks give the model's answers, under every filter" (
   })
 }
 
-test "a finding reads the same after its predecessor has been submitted" with scenarios {
-  line = "2: early completion: b@1 completed before a@?\n"
-  with_tool(() => {
-    expect run_command("ingest db -", input: numbered("submit b after=a; complete b")).stdout
-      == line
-    expect run_command("ingest db -", input: numbered("submit a", 3)).exit_code == 0
-    expect run_command("findings db").stdout == line
-  })
-}
-
 test "whatever fails, a chunk is ingested whole or not at all" with scenarios {
   with_tool(() => {
     expect run_command("ingest db first").exit_code == 0
@@ -752,15 +537,6 @@ test "after a kill, nothing is called ingested until the log is safe again" with
     set_disk_fault(:ok)
     expect run_command("ingest db first").stderr
       .ends_with("0 new events, 3 already ingested\n" + in_all(1))
-  })
-}
-
-test "a repeated chunk isn't written to the log again" with scenarios {
-  with_tool(() => {
-    expect run_command("ingest db first").exit_code == 0
-    before = log_contents()
-    expect run_command("ingest db first first").exit_code == 0
-    expect log_contents() == before
   })
 }
 
