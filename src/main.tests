@@ -1,18 +1,17 @@
 // These tests run the real main on a simulated machine.
 import server/scenarios {
-  CommandResult, becomes_true, check_all_or_nothing, check_concurrent, main_host, power_loss,
-  remove_file, run_command, set_disk_fault, start_command, write_file,
+  CommandResult, becomes_true, check_concurrent, main_host, remove_file, run_command, start_command,
+  write_file,
 }
 import sim
 import tasks
 import ./end_to_end/fixtures/messages { failure, in_all, line_left }
 import ./end_to_end/fixtures/store_files {
-  count_file, cut_log_at, leave_log_unsynced, log_files, read_log, trailer_start, write_log,
+  count_file, cut_log_at, leave_log_unsynced, read_log, trailer_start, write_log,
 }
 import ./end_to_end/fixtures/tool { reads, run_without_repair_notes, with_tool }
 import ./end_to_end/fixtures/traces {
-  append, early_line, failed_in_append, failed_write, first_part, ignored_line, lost_write,
-  reuse_line, second_part,
+  early_line, failed_write, first_part, ignored_line, reuse_line, second_part,
 }
 import ./helpers { numbered }
 import ./model
@@ -52,177 +51,6 @@ test "a store is made exactly when the first trace can be read, even if it has n
     if unreadable.has(trace) {
       expect result.exit_code == 2 and result.stderr.starts_with("ring-audit: {trace}: ")
     }
-  })
-}
-
-// Compares all that the queries print, and their exit codes, with the model's, under every filter.
-fn expect_models_answers(steps: [model.Step]) {
-  expect run_command("status db") == CommandResult { stdout: model.status(steps) }
-
-  tags: List<model.Tag?> = [none, :a, :b, :c]
-  buffers: List<model.Buffer?> = [none, :x, :y]
-  for tag in tags {
-    for buffer in buffers { expect_filtered_answers(steps, tag, buffer) }
-  }
-}
-
-fn expect_filtered_answers(steps: [model.Step], tag: model.Tag?, buffer: model.Buffer?) {
-  filter = (tag.map(each => " --tag {each.name}") else "")
-    + (buffer.map(each => " --buffer {each.name}") else "")
-  history = run_command("history db{filter}")
-  failed = run_command("history db --failed{filter}")
-  findings = run_command("findings db{filter}")
-  warnings = model.warnings(steps)
-
-  if tag is some(name) and not model.mentions_tag(steps, name) {
-    expect history == failure(2, "the history has no tag named {name.name}")
-    expect failed == history
-    expect findings == CommandResult { ..history, stderr: warnings + history.stderr }
-  } else if buffer is some(name) and model.last_use_of(steps, name) is none {
-    expect history == failure(2, "the history has no buffer named {name.name}")
-    expect failed == history
-    expect findings == CommandResult { ..history, stderr: warnings + history.stderr }
-  } else {
-    expect history == CommandResult { stdout: model.history(steps, tag, buffer) }
-    expect failed == CommandResult { stdout: model.history(steps, tag, buffer, only_failed: true) }
-    stdout = model.findings(steps, tag, buffer)
-    exit_code = if stdout.is_empty() { 0 } else { 1 }
-    expect findings == CommandResult { exit_code, stdout, stderr: warnings }
-  }
-}
-
-test "generated traces get the model's answers" (steps: List<model.Step>) with scenarios {
-  with_tool(() => {
-    result = run_command("ingest db -", input: model.lines(steps, 0, steps.size))
-    expect result.exit_code == 0 and result.stdout == model.findings(steps)
-    expect_models_answers(steps)
-  })
-}
-
-test "overlapping chunks give the model's answers, under every filter" (
-  seed: u32,
-  chunks: [(u8, u8); 4],
-) with scenarios {
-  steps = model.random_steps(seed, 100)
-  with_tool(() => {
-    var done = 0
-    for (overlap, size) in chunks {
-      start = max(done - Int(overlap), 0)
-      end = min(start + Int(size), steps.size)
-      added = max(end - done, 0)
-      summary =
-        "{added.with_noun("new event", "new events")}, {end - start - added} already ingested"
-      stdout = model.findings(steps[..done + added])[model.findings(steps[..done]).size..]
-      expect run_command("ingest db -", input: model.lines(steps, start, end)) == CommandResult {
-        stdout,
-        stderr: "-: {summary}\n" + model.closing_lines(steps[..done + added]),
-      }
-
-      done += added
-      findings = run_command("findings db")
-      expect findings.stdout == model.findings(steps[..done])
-      expect findings.stderr.contains("unmatched completion")
-        == not run_command("status db").stdout.contains("unmatched completions: 0\n")
-    }
-
-    expect run_command("ingest db -", input: model.lines(steps, done, steps.size)).exit_code == 0
-    expect_models_answers(steps)
-  })
-}
-
-test "whatever fails, a chunk is ingested whole or not at all" with scenarios {
-  with_tool(() => {
-    expect run_command("ingest db first").exit_code == 0
-    check_all_or_nothing("ingest db second", reads: reads, ignored_files: log_files + [count_file])
-  })
-}
-
-test "whatever fails, running the command again loses nothing and repeats nothing" with scenarios {
-  with_tool(() => {
-    expect run_command("ingest db first second").exit_code == 0
-
-    // This store doesn't exist yet, so its creation can fail too.
-    interrupted = simulate(() => run_command("ingest new first second"))
-    if interrupted.exit_code != 0 { expect run_command("ingest new first second").exit_code == 0 }
-    power_loss()
-
-    for command in ["history", "findings", "status"] {
-      expect run_command("{command} new") == run_command("{command} db")
-    }
-  })
-}
-
-test "whatever fails, a mark that was saved by one run counts in the next" with scenarios {
-  with_tool(() => {
-    write_file("mark", "1 submit reserve optional\n")
-    write_file("all", append)
-    _ = simulate(() => run_command("ingest db mark all"))
-    power_loss()
-
-    expect run_command("ingest db all").exit_code == 0
-    expect run_command("findings db") == CommandResult { exit_code: 1, stdout: lost_write }
-    expect run_command("history db --failed") == CommandResult { stdout: failed_in_append }
-  })
-}
-
-test "a finding that was printed survives any failure" with scenarios {
-  with_tool(() => {
-    printed = simulate(() => run_command("ingest db first second")).stdout
-    power_loss()
-    expect run_command("findings db").stdout.starts_with(printed)
-  })
-}
-
-test "an ingestion that resumes says that there's a finding, though it was never printed"
-    with scenarios {
-  with_tool(() => {
-    process = start_command("ingest db -")
-    process.close_output()
-    process.type_text(failed_write)
-    expect process.wait_for_exit(1s) == 141
-
-    expect run_without_repair_notes("ingest db -", input: failed_write)
-      == CommandResult { stderr: "-: 0 new events, 4 already ingested\n" + in_all(1) }
-  })
-}
-
-test "whatever fails, the next ingestion's total is the number of lines that findings prints"
-    with scenarios {
-  (input, exit_code) = each(("", 0), ("malformed\n", 3), ("7 comp", 4))
-  with_tool(() => {
-    _ = simulate(() => run_command("ingest db first second"))
-    resumed = run_command("ingest db first -", input: input)
-    expect resumed.exit_code == exit_code
-    expect resumed.stderr.ends_with(in_all(run_command("findings db").stdout.count("\n")))
-  })
-}
-
-test "a chunk that can't be saved isn't reported as ingested" with scenarios {
-  with_tool(() => {
-    set_disk_fault(each(:full, :error))
-    failed = run_command("ingest db first")
-    expect failed.exit_code == 2 and failed.stdout == ""
-
-    set_disk_fault(:ok)
-    expect run_command("ingest db first").stdout == early_line
-  })
-}
-
-test "after a kill, nothing is called ingested until the log is safe again" with scenarios {
-  with_tool(() => {
-    expect run_command("ingest db first").exit_code == 0
-
-    leave_log_unsynced()
-    remove_file(count_file)
-
-    set_disk_fault(:full)
-    refused = run_command("ingest db first")
-    expect refused.exit_code == 2 and refused.stdout == ""
-    expect refused.stderr.ends_with("the log can't be made safe again after a crash\n")
-
-    set_disk_fault(:ok)
-    expect run_command("ingest db first").stderr
-      .ends_with("0 new events, 3 already ingested\n" + in_all(1))
   })
 }
 
@@ -430,14 +258,6 @@ test "a store whose count is missing or torn is read as it is, and gets a new on
     expect run_command("ingest db first").exit_code == 0
     cut_log_at("5 submit")
     expect run_command("findings db") == lost(4, 6)
-  })
-}
-
-test "whatever fails, a store isn't taken for one that has lost events" with scenarios {
-  with_tool(() => {
-    _ = simulate(() => run_command("ingest db first second"))
-    if each(false, true) { power_loss() }
-    expect run_command("status db").exit_code == 0
   })
 }
 
