@@ -1,6 +1,6 @@
 // The command line, and the files that it names. The commands' other tests are in end_to_end/, with
 // a file for each subject. They all run the real main on a simulated machine.
-import server/scenarios { main_host, run_command, write_file }
+import server/scenarios { CommandResult, main_host, run_command, write_file }
 import ./end_to_end/fixtures/messages { failure }
 import ./end_to_end/fixtures/tool { with_tool }
 import ./end_to_end/fixtures/traces { first_part }
@@ -40,5 +40,22 @@ test "a store is made exactly when the first trace can be read, even if it has n
     if unreadable.has(trace) {
       expect result.exit_code == 2 and result.stderr.starts_with("ring-audit: {trace}: ")
     }
+  })
+}
+
+test "an empty trace makes a store that has no findings" with scenarios {
+  with_tool(() => {
+    write_file("empty", "")
+    result = run_command("ingest new empty")
+    expect result.exit_code == 0 and result.stdout == ""
+    expect run_command("findings new") == CommandResult {}
+  })
+}
+
+test "an error shows a name's control characters escaped" with scenarios {
+  with_tool(() => {
+    write_file("a\u{1b}b", "malformed\n")
+    expect run_command("ingest db a\u{1b}b")
+      == failure(3, `a\x1bb:1: expected an event number, from 1 up`)
   })
 }

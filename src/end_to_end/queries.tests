@@ -1,7 +1,7 @@
 // What `findings`, `history` and `status` list, with and without filters.
-import server/scenarios { CommandResult, run_command }
+import server/scenarios { CommandResult, run_command, write_file }
 import /src/helpers { numbered }
-import ./fixtures/messages { failure, status_of }
+import ./fixtures/messages { failure, in_all, status_of }
 import ./fixtures/tool { with_tool }
 import ./fixtures/traces { early_line, reuse_line }
 
@@ -94,5 +94,58 @@ test "a finding reads the same after its predecessor has been submitted" with sc
       == line
     expect run_command("ingest db -", input: numbered("submit a", 3)).exit_code == 0
     expect run_command("findings db").stdout == line
+  })
+}
+
+test "odd but valid uses of tags and buffers get the same answers from every command"
+    with scenarios {
+  input = """
+    1 submit log after=log
+    2 complete log
+    3 submit sync after=late buffers=q
+    4 submit a buffers=p,p
+    5 submit late buffers=p,q
+    6 release x
+    7 release a
+    8 submit b buffers=p
+    9 submit w
+    10 submit r after=w optional
+    11 submit f after=r
+    12 complete w result=-5
+    13 complete r result=-125
+    14 complete f result=0
+
+    """
+
+  // `log` depends on itself, and the optional `r` doesn't pass the failure of `w` on to `f`.
+  took_q = "5: buffer reuse: late@5 took q before sync@3 released it\n"
+  stdout = "2: early completion: log@1 completed before log@1\n"
+    + "5: buffer reuse: late@5 took p before a@4 released it\n"
+    + took_q
+    + "8: buffer reuse: b@8 took p before late@5 released it\n"
+  with_tool(() => {
+    write_file("t", input)
+    expect run_command("ingest db t")
+      == CommandResult { stdout, stderr: "t: 14 new events, 0 already ingested\n" + in_all(4) }
+    expect run_command("findings db --buffer q") == CommandResult { exit_code: 1, stdout: took_q }
+
+    // `late` was mentioned before `a`, but a buffer's users are listed as they were submitted.
+    expect run_command("history db --buffer p")
+      == CommandResult { stdout: "a@4 buffers=p released=7\nlate@5 buffers=p,q\nb@8 buffers=p\n" }
+    expect run_command("status db") == status_of(
+      events: 14,
+      submissions: 8,
+      in_flight: 4,
+      unmatched_releases: 1,
+      buffers: 2,
+      buffers_not_free: 2,
+      findings: 4,
+      failed_completions: 2,
+    )
+
+    expect run_command("findings db --buffer sync")
+      == failure(2, "the history has no buffer named sync")
+    expect run_command("history db --tag a --tag b")
+      == failure(2, "--tag was given twice (see --help)")
   })
 }
