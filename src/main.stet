@@ -1,8 +1,7 @@
-// The command line, its messages and its exit codes.
+// The command line and its exit codes.
 import cli
 import error
 import io
-import system
 import ./history { History }
 import ./ingest { RefusedLine }
 import ./query { Filter, UnknownName }
@@ -40,18 +39,19 @@ const exit_trace_refused: u8 = 3
 const exit_line_left: u8 = 4
 
 fn main() -> u8 {
-  command = cli.read<Command>("ring-audit", reject_repeats: true) catch e { return cli.report(e) }
+  command = cli.read<Command>(report.program_name, reject_repeats: true) catch e {
+    return cli.report(e)
+  }
+
   run(command) catch e {
     match e {
-      io.Error(problem) => report_error(exit_failed, problem.unquoted())
-      error.Error(problem) => {
-        report_error(exit_failed, "{command.store_name()}: {report.store_message(problem)}")
-      }
-      LostEvents(lost) => {
-        report_error(exit_failed, "{command.store_name()}: {report.lost_events_message(lost)}")
-      }
-      UnknownName(problem) => report_error(exit_failed, report.unknown_name_message(problem))
+      io.Error(problem) => report.print_io_error(problem)
+      error.Error(problem) => report.print_store_error(command.store_name(), problem)
+      LostEvents(lost) => report.print_lost_events(command.store_name(), lost)
+      UnknownName(unknown) => report.print_unknown_name(unknown)
     }
+
+    exit_failed
   }
 }
 
@@ -87,7 +87,8 @@ fn ingest_traces(folder: Path, traces: Traces, is_finished: Bool) -> u8 {
 
   // A failure of the log itself isn't caught, since it isn't known then which events the log has.
   exit_code = add_traces(edit opened, first, traces, is_finished) catch io.Error(problem) {
-    report_error(exit_failed, problem.unquoted())
+    report.print_io_error(problem)
+    exit_failed
   }
 
   if opened.lost_events() is some(lost) { fail lost }
@@ -118,14 +119,13 @@ fn add_traces(edit opened: Store, take first: io.Reader, traces: Traces, is_fini
     name = trace.text()
     input = unread.take() else open_trace(trace)
     summary = ingest.ingest(edit opened, input, is_finished) catch RefusedLine(line) {
-      message = report.refusal_message(line.refusal)
-      return report_error(exit_trace_refused, "{name}:{line.line_number}: {message}")
+      report.print_refusal(name, line.line_number, line.refusal)
+      return exit_trace_refused
     }
 
-    added = summary.new_events.with_noun("new event", "new events")
-    io.print_error("{name}: {added}, {summary.repeated_events.with_commas()} already ingested")
+    report.print_summary(name, summary.new_events, summary.repeated_events)
     if summary.has_unfinished_line {
-      io.print_error("{name}: {report.unfinished_line_message}")
+      report.warn_of_line_left(name)
       exit_code = exit_line_left
     }
   }
@@ -152,9 +152,4 @@ fn list_operations(history: History, filter: Filter, only_failed: Bool) -> u8 {
 fn show_status(history: History) -> u8 {
   report.print_totals(query.totals(history))
   exit_ok
-}
-
-// Prints the message on standard error, with any control characters escaped, and returns the code.
-fn report_error(exit_code: u8, message: Str) -> u8 {
-  io.report(exit_code, "ring-audit: {system.unquoted_line(message)}")
 }

@@ -4,6 +4,7 @@ must only panic explicitly
 import error
 import idmap { Id }
 import io
+import system
 import ./audit { Finding }
 import ./chunk { Refusal }
 import ./history { History, Operation }
@@ -11,8 +12,7 @@ import ./query { Totals, UnknownName }
 import ./store { LostEvents }
 import ./trace { EventNumber }
 
-pub const unfinished_line_message =
-  "the last line has no newline yet, so it wasn't ingested (use --finished if it's whole)"
+pub const program_name = "ring-audit"
 
 pub fn print_findings(history: History, findings: [Finding]) {
   proved require every finding in findings { finding.resolves_in(history) }
@@ -98,6 +98,16 @@ pub fn print_totals(totals: Totals) {
   io.with_stdout(add => add(text))
 }
 
+pub fn print_summary(trace_name: Str, new_events: Int, repeated_events: Int) {
+  added = new_events.with_noun("new event", "new events")
+  io.print_error("{trace_name}: {added}, {repeated_events.with_commas()} already ingested")
+}
+
+pub fn warn_of_line_left(trace_name: Str) {
+  reason = "the last line has no newline yet, so it wasn't ingested (use --finished if it's whole)"
+  io.print_error("{trace_name}: {reason}")
+}
+
 // Either kind of event can hide a finding or cause one.
 pub fn warn_of_doubtful_events(history: History) {
   warn_of(history, history.guessed_matches, "guessed match", "guessed matches")
@@ -111,14 +121,14 @@ fn warn_of(history: History, events: [EventNumber], singular: Str, plural: Str) 
   first = events.min() else return
   count = counted(events.size, singular, plural)
   tag = history.tag_at(first)
-  io.print_error("ring-audit: warning: {count}, the first at event {first} (tag {tag})")
+  print_notice("warning: {count}, the first at event {first} (tag {tag})")
 }
 
 // An earlier ingestion may have saved a finding's event, and stopped before it could print it.
 pub fn mention_all_findings(history: History) {
   total = audit.count_findings(history)
   if total == 0 { return }
-  io.print_error("ring-audit: the store has {counted(total, "finding", "findings")} in all")
+  print_notice("the store has {counted(total, "finding", "findings")} in all")
 }
 
 // Unlike `with_noun`, this puts no commas in the number.
@@ -126,7 +136,11 @@ fn counted(count: i128, singular: Str, plural: Str) -> Text {
   "{count} {if count == 1 { singular } else { plural }}"
 }
 
-pub fn refusal_message(refusal: Refusal) -> Text {
+pub fn print_refusal(trace_name: Str, line_number: Int, refusal: Refusal) {
+  print_failure("{trace_name}:{line_number}: {refusal_message(refusal)}")
+}
+
+fn refusal_message(refusal: Refusal) -> Text {
   match refusal {
     :malformed(problem) => problem.message
     :out_of_sequence(:gap(expected, found)) => "expected event {expected}, but found event {found}"
@@ -134,7 +148,13 @@ pub fn refusal_message(refusal: Refusal) -> Text {
   }
 }
 
-pub fn store_message(problem: error.Error) -> Text {
+pub fn print_io_error(problem: io.Error) { print_failure(problem.unquoted()) }
+
+pub fn print_store_error(store_name: Str, problem: error.Error) {
+  print_failure("{store_name}: {store_message(problem)}")
+}
+
+fn store_message(problem: error.Error) -> Text {
   match problem.cause {
     :missing => "there's no store here"
     :busy => "another process is ingesting into this store"
@@ -143,21 +163,30 @@ pub fn store_message(problem: error.Error) -> Text {
   }
 }
 
-pub fn lost_events_message(lost: LostEvents) -> Text { "{loss(lost)}, so ingest the trace again" }
+pub fn print_lost_events(store_name: Str, lost: LostEvents) {
+  print_failure("{store_name}: {loss(lost)}, so ingest the trace again")
+}
 
 pub fn warn_of_lost_events(lost: LostEvents) {
-  io.print_error("ring-audit: warning: {loss(lost)}, so what replaces them can't be compared")
+  print_notice("warning: {loss(lost)}, so what replaces them can't be compared")
 }
 
 fn loss(lost: LostEvents) -> Text {
   "this store has lost events {lost.found + 1} to {lost.saved}"
 }
 
-pub fn unknown_name_message(unknown: UnknownName) -> Text {
+pub fn print_unknown_name(unknown: UnknownName) {
   match unknown {
-    :tag(name) => "the history has no tag named {name}"
-    :buffer(name) => "the history has no buffer named {name}"
+    :tag(name) => print_failure("the history has no tag named {name}")
+    :buffer(name) => print_failure("the history has no buffer named {name}")
   }
+}
+
+fn print_notice(message: Str) { io.print_error("{program_name}: {message}") }
+
+// A failure may quote a name from the command line, so this escapes even a line break.
+fn print_failure(message: Str) {
+  Log.line("{system.unquoted_line(program_name)}: {system.unquoted_line(message)}")
 }
 
 // A tag may be used many times, so an operation is also named by the event that submitted it.
