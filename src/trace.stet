@@ -1,9 +1,11 @@
 // The trace format, which has one event on each line:
 //
-//     1 submit send-a buffers=page-0
-//     2 submit flush after=send-a
-//     3 complete send-a result=4096
-//     4 release send-a
+//     1 submit reserve optional
+//     2 submit recv after=reserve buffers=page-0
+//     3 complete reserve result=-95
+//     4 complete recv result=4096 more
+//     5 complete recv result=0
+//     6 release recv
 
 // An event's place in the whole trace, however that is split into files.
 pub type EventNumber = Int where it >= 1
@@ -12,6 +14,9 @@ pub type EventNumber = Int where it >= 1
 pub data Event { number: EventNumber, tag: Str, action: Action }
 
 pub type Action = submit(Submission) | complete(Completion) | release
+
+// The word that names an action, before its tag and its fields are read.
+type Verb = submit | complete | release
 
 // What a completion says, besides its tag.
 pub data Completion { result: i32? = none, has_more: Bool = false }
@@ -44,7 +49,8 @@ pub table SyntaxError | message: Str {
   bad_action          | "expected submit, complete or release after the event number"
   bad_tag             | "expected a tag, with no comma or equals sign"
   bad_field           | "a submission takes after=, buffers= and optional, a completion result= and more"
-  repeated_field      | "a completion may have each field only once"
+  repeated_result     | "a completion may have each field only once"
+  repeated_more       | "a completion may have each field only once"
   repeated_optional   | "a submission may be marked optional only once"
   bad_result          | "expected a result from -2147483648 to 2147483647"
   bad_list            | "expected names with commas between them, and no equals sign"
@@ -69,24 +75,29 @@ pub fn parse_line(line: [u8]) -> Event? {
 
   var words = text.words()
   number = parse_number(words.next()) else fail SyntaxError.bad_number
-  var action: Action = match words.next() {
-    some("submit") => :submit(Submission {})
-    some("complete") => :complete(Completion {})
-    some("release") => :release
-    else => fail SyntaxError.bad_action
-  }
-
+  verb = parse_verb(words.next()) else fail SyntaxError.bad_action
   tag = words.next() else fail SyntaxError.bad_tag
   if not is_name(tag) { fail SyntaxError.bad_tag }
 
-  var predecessors = List<Str>(), buffers = List<Str>(), is_optional = false
-  while words.next() is some(field) {
-    if edit action is :complete(completion) {
-      add_field(edit completion, field)
-      continue
-    }
+  action: Action = match verb {
+    :submit => :submit(parse_submission(words))
+    :complete => :complete(parse_completion(words))
+    :release => if words.next() is none { :release } else { fail SyntaxError.bad_field }
+  }
 
-    if action is not :submit(_) { fail SyntaxError.bad_field }
+  Event { number, tag, action }
+}
+
+fn parse_number(word: Str?) -> EventNumber? {
+  digits = try word
+  EventNumber.of(try digits.parse_digits(10))
+}
+
+fn parse_verb(word: Str?) -> Verb? { Verb.from_name(try word) }
+
+fn parse_submission(take fields: WordParts) -> Submission {
+  var predecessors = List<Str>(), buffers = List<Str>(), is_optional = false
+  while fields.next() is some(field) {
     match field.cut('=') {
       ("after", some(list)) => add_names(edit predecessors, list)
       ("buffers", some(list)) => add_names(edit buffers, list)
@@ -99,32 +110,28 @@ pub fn parse_line(line: [u8]) -> Event? {
   }
 
   // A vectored write may name one buffer twice, and that isn't a reuse.
-  if action is :submit(_) {
-    sort_unique(edit predecessors)
-    sort_unique(edit buffers)
-    action = :submit(Submission { predecessors, buffers, is_optional })
-  }
-
-  Event { number, tag, action }
+  sort_unique(edit predecessors)
+  sort_unique(edit buffers)
+  Submission { predecessors, buffers, is_optional }
 }
 
-fn parse_number(word: Str?) -> EventNumber? {
-  digits = try word
-  EventNumber.of(try digits.parse_digits(10))
-}
-
-fn add_field(edit completion: Completion, field: Str) {
-  match field.cut('=') {
-    ("result", some(number)) => {
-      if completion.result is not none { fail SyntaxError.repeated_field }
-      completion.result = parse_result(number) else fail SyntaxError.bad_result
+fn parse_completion(take fields: WordParts) -> Completion {
+  var result: i32? = none, has_more = false
+  while fields.next() is some(field) {
+    match field.cut('=') {
+      ("result", some(number)) => {
+        if result is not none { fail SyntaxError.repeated_result }
+        result = parse_result(number) else fail SyntaxError.bad_result
+      }
+      ("more", none) => {
+        if has_more { fail SyntaxError.repeated_more }
+        has_more = true
+      }
+      else => fail SyntaxError.bad_field
     }
-    ("more", none) => {
-      if completion.has_more { fail SyntaxError.repeated_field }
-      completion.has_more = true
-    }
-    else => fail SyntaxError.bad_field
   }
+
+  Completion { result, has_more }
 }
 
 fn parse_result(number: Str) -> i32? {

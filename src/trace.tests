@@ -80,7 +80,7 @@ test "only a completion has a result, and only one" {
   expect parse_line("1 {each("submit", "release")} a result=0") fails :bad_field
   expect parse_line("1 complete a {each("result", "Result=0", "0")}") fails :bad_field
   expect parse_line("1 complete result=0") fails :bad_tag
-  expect parse_line("1 complete a result=0 result={each(0, 1)}") fails :repeated_field
+  expect parse_line("1 complete a result=0 result={each(0, 1)}") fails :repeated_result
 }
 
 test "only a completion has `more`, once, before or after its result" {
@@ -90,7 +90,7 @@ test "only a completion has `more`, once, before or after its result" {
   expect completion_in("1 complete more") == Completion {}
   expect parse_line("1 {each("submit", "release")} a more") fails :bad_field
   expect parse_line("1 complete a {each("more=", "more=1", "More")}") fails :bad_field
-  expect parse_line("1 complete a more {each("", "result=0")} more") fails :repeated_field
+  expect parse_line("1 complete a more {each("", "result=0")} more") fails :repeated_more
 }
 
 test "a submission may be marked optional anywhere among its fields" {
