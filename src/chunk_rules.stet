@@ -1,4 +1,5 @@
-// The terms that the claims about chunks use.
+// The terms that the claims about chunks use, then two steps of their proofs, and last the three
+// theorems about chunks. None of this is part of the running program.
 part of chunk
 
 // True if the line is blank, a comment or an event that's in the history.
@@ -92,4 +93,30 @@ pub proof fn splitting_changes_nothing(history: History, first: [[u8]], second: 
     rest = second[..second.size - 1]
     splitting_changes_nothing(history, first, rest)
   }
+}
+
+// The harm is that a finished file's last line is read differently for want of its newline.
+// Nothing calls this, since it's here for its claim.
+pub fn last_newline_changes_nothing(before: History, chunk: [u8]) -> ProofOnly<Bool> {
+  require not chunk.is_empty() and chunk.last() != '\n'
+  claim result
+
+  var cut = copy before, whole = copy before
+  from_cut = apply(edit cut, chunk)
+  from_whole = apply(edit whole, concat([chunk, "\n"]))
+  proof_only(
+    (from_cut.refusal is none) == (from_whole.refusal is none)
+      and (from_cut.refusal is not none or identical(cut, whole)),
+  )
+}
+
+// The harm is that a restart rebuilds another history than the one that was reported on. This holds
+// even if the chunk was refused partway. Nothing calls it, since it's here for its claim.
+pub fn saved_lines_rebuild_the_history(before: History, chunk: [u8]) -> ProofOnly<Bool> {
+  claim result
+
+  var ingested = copy before, rebuilt = copy before
+  saved = apply(edit ingested, chunk).new_lines
+  replay = apply(edit rebuilt, saved)
+  proof_only(replay.refusal is none and identical(rebuilt, ingested))
 }
