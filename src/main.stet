@@ -87,9 +87,7 @@ fn list_findings(history: History, filter: Filter) -> u8 {
 }
 
 fn list_operations(history: History, filter: Filter, only_failed: Bool) -> u8 {
-  var operations = query.operations(history, filter)
-  if only_failed { operations.retain(id => query.has_failed(history, id)) }
-  report.print_operations(history, operations)
+  report.print_operations(history, query.operations(history, filter, only_failed))
   exit_ok
 }
 

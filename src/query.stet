@@ -1,4 +1,4 @@
-// Selects findings and operations by tag and by buffer, and counts them.
+// Selects findings and operations by the filters of the command line, and counts them.
 must only panic explicitly
 
 import cli
@@ -104,12 +104,12 @@ fn keep_with_buffer(edit selected: List<Finding>, history: History, buffer: Id<B
   selected.retain(finding => finding.kind == :buffer_reuse(buffer))
 }
 
-pub fn operations(history: History, filter: Filter) -> List<Id<Operation>> {
+pub fn operations(history: History, filter: Filter, only_failed: Bool) -> List<Id<Operation>> {
   claim if succeeds {
     every id in result { history.operations.has(id) }
   }
 
-  match (filter.tag, filter.buffer) {
+  var selected = match (filter.tag, filter.buffer) {
     (none, none) => history.operations.ids()
     (some(tag), none) => history.tags.at(find_tag(history, tag)).operations
     (none, some(buffer)) => history.buffers.at(find_buffer(history, buffer)).users
@@ -119,10 +119,13 @@ pub fn operations(history: History, filter: Filter) -> List<Id<Operation>> {
       users.filter(id => history.operations.at(id).tag == tag)
     }
   }
+
+  if only_failed { selected.retain(id => has_failed(history, id)) }
+  selected
 }
 
 // True if any of its completions failed, first or later.
-pub fn has_failed(history: History, id: Id<Operation>) -> Bool {
+fn has_failed(history: History, id: Id<Operation>) -> Bool {
   proved require history.operations.has(id)
 
   history.completions_of(id).any(event => history.completion_at(event).failure() is not none)
