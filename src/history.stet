@@ -52,10 +52,11 @@ pub type History {
 
   // What each completion said, at the same position as its entry. It stops at the last that said
   // anything, so that a trace of bare completions takes no memory here.
-  pub readonly completions: List<Completion> = [],
+  pub readonly completion_fields: List<Completion> = [],
 
-  // Each operation's completions after its first, in order. Most have none, and aren't listed.
-  later_completions: Map<Id<Operation>, List<EventNumber>> = Map(),
+  // The numbers of each operation's completions after its first, in order. Most have none, and
+  // aren't listed.
+  later_completion_events: Map<Id<Operation>, List<EventNumber>> = Map(),
 }
   // history_rules.stet defines these.
   claim ids_resolve(@operations, @tags, @buffers)
@@ -68,9 +69,9 @@ pub type History {
   claim predecessors_are_linked(@operations)
   claim lists_are_sorted(@operations, @tags, @buffers)
   claim every event in @guessed_matches { event <= @entries.size }
-  claim @completions.size <= @entries.size
-  claim nothing_follows_an_end(@entries, @completions)
-  claim has_more_until_ended(@operations, @entries, @completions)
+  claim @completion_fields.size <= @entries.size
+  claim nothing_follows_an_end(@entries, @completion_fields)
+  claim has_more_until_ended(@operations, @entries, @completion_fields)
 
 pub type Outcome = added | repeated
 
@@ -164,15 +165,15 @@ pub fn History.tag_at(self, event: EventNumber) -> Str {
 
 // An event that isn't a completion reads as one with no fields.
 pub fn History.completion_at(self, event: EventNumber) -> Completion {
-  @completions.get(event - 1) else Completion {}
+  @completion_fields.get(event - 1) else Completion {}
 }
 
-// All of an operation's completions, in order.
-pub fn History.completions_of(self, id: Id<Operation>) -> List<EventNumber> {
+// The numbers of all of an operation's completions, in order.
+pub fn History.completion_events(self, id: Id<Operation>) -> List<EventNumber> {
   proved require @operations.has(id)
 
   var events: List<EventNumber> = [@operations.at(id).completed else return []]
-  if @later_completions.get(id) is some(later) { events.extend(later) }
+  if @later_completion_events.get(id) is some(later) { events.extend(later) }
   events
 }
 
@@ -254,13 +255,13 @@ fn History.complete(edit self, tag: Id<Tag>, completion: Completion) {
     operation.completed = number
     @entries.push(:completion(id))
   } else {
-    @later_completions.get_or_insert(id, []).push(number)
+    @later_completion_events.get_or_insert(id, []).push(number)
     @entries.push(:later_completion(id))
   }
 
   if completion != Completion {} {
-    @completions.grow_to(number - 1, Completion {})
-    @completions.push(completion)
+    @completion_fields.grow_to(number - 1, Completion {})
+    @completion_fields.push(completion)
   }
 }
 

@@ -33,7 +33,7 @@ test "a completion that matches nothing isn't given to an earlier or a later sub
 fn completions(events: Str) -> List<List<EventNumber>> {
   history = history_of(events)
   tag = history.tags.find("a") else panic("the trace has an a")
-  history.tags.at(tag).operations.map(id => history.completions_of(id))
+  history.tags.at(tag).operations.map(id => history.completion_events(id))
 }
 
 test "a submission takes completions up to the first without `more`, whatever their results" {

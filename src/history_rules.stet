@@ -58,16 +58,16 @@ spec fn completes(entries: [Entry], event: Int, id: Id<Operation>) -> Bool {
   entries.get(event - 1) is some(:completion(owner) | :later_completion(owner)) and owner == id
 }
 
-spec fn says_more(completions: [Completion], event: Int) -> Bool {
-  completions.get(event - 1) is some(completion) and completion.has_more
+spec fn says_more(fields: [Completion], event: Int) -> Bool {
+  fields.get(event - 1) is some(completion) and completion.has_more
 }
 
 // An operation takes no completion after one that has no `more`.
-spec fn nothing_follows_an_end(entries: [Entry], completions: [Completion]) -> Bool {
+spec fn nothing_follows_an_end(entries: [Entry], fields: [Completion]) -> Bool {
   every at, entry in entries {
     if entry is :later_completion(id) {
       every earlier in 1..=at {
-        if completes(entries, earlier, id) { says_more(completions, earlier) }
+        if completes(entries, earlier, id) { says_more(fields, earlier) }
       }
     }
   }
@@ -77,13 +77,13 @@ spec fn nothing_follows_an_end(entries: [Entry], completions: [Completion]) -> B
 spec fn has_more_until_ended(
   operations: Operations,
   entries: [Entry],
-  completions: [Completion],
+  fields: [Completion],
 ) -> Bool {
   every id: Id<Operation> {
     if operations.get(id) is some(operation) {
       operation.has_more
         == (operation.completed is not none and every event in 1..=entries.size {
-          if completes(entries, event, id) { says_more(completions, event) }
+          if completes(entries, event, id) { says_more(fields, event) }
         })
     }
   }

@@ -128,7 +128,7 @@ pub fn operations(history: History, filter: Filter, only_failed: Bool) -> List<I
 fn has_failed(history: History, id: Id<Operation>) -> Bool {
   proved require history.operations.has(id)
 
-  history.completions_of(id).any(event => history.completion_at(event).failure() is not none)
+  history.completion_events(id).any(event => history.completion_at(event).failure() is not none)
 }
 
 // Returns the completions that matched no submission, in no set order.
@@ -160,7 +160,7 @@ pub fn totals(history: History) -> Totals {
     held_buffers: history.buffers.by_id.ids().count(buffer => not history.is_free(buffer)),
     findings: audit.count_findings(history),
     guessed_matches: history.guessed_matches.size,
-    failed_completions: history.completions.count(each => each.failure() is not none),
+    failed_completions: history.completion_fields.count(each => each.failure() is not none),
   }
 }
 

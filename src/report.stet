@@ -57,7 +57,7 @@ fn operation_line(history: History, id: Id<Operation>) -> Text {
   }
 
   if operation.is_optional { line.add(" optional") }
-  add_completions(edit line, history, history.completions_of(id))
+  add_completions(edit line, history, history.completion_events(id))
   if operation.has_more { line.add(" more") }
   if operation.released is some(number) { line.add(" released={number}") }
   line + "\n"
