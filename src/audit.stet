@@ -16,7 +16,8 @@ pub type Kind =
   | ignored_failure(i32)      // `other` is an ordinary predecessor that failed with this result.
   | buffer_reuse(Id<Buffer>)  // `other` is the buffer's last user, and hadn't been released.
 
-// Keeps only one event's findings at a time, since a long trace may have millions.
+// Keeps only one event's findings at a time, since a long trace may have millions. The count is an
+// i128 because nothing bounds this sum of sizes, so it can't be proved to fit in an Int.
 pub fn count_findings(history: History) -> i128 {
   claim same as count_by_listing
 

@@ -51,6 +51,8 @@ pub spec fn is_in_order(history: History, findings: [Finding]) -> Bool {
   }
 }
 
+// What `count_findings` is proved to return. It holds every finding in memory at once, so only that
+// claim uses it. It has to stay separate from the code that it checks.
 fn count_by_listing(history: History) -> i128 { findings_from(history, 1).size }
 
 // The harm is that a buffer is written while the kernel still reads it. The rule looks only at the

@@ -141,6 +141,9 @@ pub fn unmatched_completions(history: History) -> List<EventNumber> {
   }
 
   all = history.operations.values
+
+  // The history's claims know an operation by its id, and this list only by its position. The
+  // prover needs to be shown that each position has an id before it can use those claims here.
   prove every at in 0..all.size {
     history.operations.get(history.operations.id_at(at)) == all[at]
   }
