@@ -120,7 +120,7 @@ pub fn operations(history: History, filter: Filter, only_failed: Bool) -> List<I
     }
   }
 
-  if only_failed { selected.retain(id => has_failed(history, id)) }
+  if only_failed { selected = selected.filter(id => has_failed(history, id)) }
   selected
 }
 
