@@ -242,7 +242,7 @@ The rest is only tested:
   only if it left no event out. The tests cut a trace at every byte, and ingest generated files
   again and again, with and without their last newlines.
 - **Recovery.** The tests try a kill, a power loss and a failing disk at each file operation of an
-  ingestion, two commands at once, and queries beside an ingestion that resumes. test/large.sh kills
+  ingestion, two commands at once, and queries beside an ingestion that resumes. test/long_trace.sh kills
   and resumes the built program, and slow/huge.sh does that with 15 million events.
 - **Damage.** The tests cut a small log at every byte, and change each byte of it. They also ingest
   generated traces into logs that were cut, and compare what `ingest` and the queries say is lost.

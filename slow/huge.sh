@@ -1,9 +1,16 @@
 #!/bin/sh
-# Runs test/large.sh on a trace of 15 million events. PROGRAM is the full path of an optimized build.
+# Runs the trials in test/ at full size, where the long trace has 15 million events. PROGRAM is the
+# full path of an optimized build.
 set -eu
 
 project=$(cd "$(dirname "$0")/.." && pwd)
 folder=$(mktemp -d)
 trap 'rm -rf "$folder"' EXIT
-cd "$folder"
-SENDS=5000000 "$project/test/large.sh"
+
+for trial in "$project"/test/*.sh; do
+  [ "$trial" != "$project/test/helpers.sh" ] || continue
+  echo "${trial##*/}"
+  mkdir "$folder/trial"
+  (cd "$folder/trial" && SIZE=5000000 "$trial")
+  rm -rf "$folder/trial"
+done
